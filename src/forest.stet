@@ -1,0 +1,120 @@
+// A forest and its council's limits, and how a stand ages before and after its cut.
+import json { Json }
+import ./growth { GrowthTable }
+import ./roads { Network, Road, RoadId, StandId }
+import ./units {
+  AreaLimit, Decade, DecadeCount, Percent, StandArea, TimberGoal, Years, years_per_decade,
+}
+
+pub data Council {
+  decades: DecadeCount,
+  max_opening_area: AreaLimit,
+  regrowth_years: Years,
+  old_forest_age: Years,
+  min_old_forest_area: AreaLimit,
+  min_harvest_age: Years,
+  timber_goal: TimberGoal?,  // For each decade. Without one, a plan seeks the highest steady flow.
+  timber_tolerance_percent: Percent = 2,
+}
+  where regrowth_years >= 1, "regrowth_years must be at least 1",
+    old_forest_age >= regrowth_years, "old_forest_age must be at least regrowth_years"
+
+Council is Json
+
+pub data Stand {
+  name: Text,
+  area: StandArea,
+  age: Years,  // At the start of the plan.
+  growth: GrowthTable,
+  road: RoadId?,
+  is_protected: Bool,
+}
+
+pub data Forest {
+  council: Council,
+  stands: List<Stand>,
+  borders: List<(StandId, StandId)>,  // The pairs that touch, in either order.
+  network: Network,
+}
+  where every border in borders { border.0 < stands.size and border.1 < stands.size },
+    every stand in stands {
+      if stand.road is some(road) { road < network.roads.size }
+    },
+    every road in network.roads {
+      every crossed in road.crosses { crossed < stands.size }
+    }
+
+// The decade in which a stand is cut, or none if it's left standing. A schedule is a list with one
+// of these for each stand.
+pub type Cut = Decade?
+
+// The youngest that the stand can be at any time in the decade. A crew may come as late as the last
+// day of its decade, so regrowth is counted from then.
+pub fn Stand.age_in(self, cut: Cut, decade: Decade) -> Size {
+  if cut is some(cut_decade) and cut_decade <= decade {
+    max(decade - cut_decade - 1, 0) * years_per_decade
+  } else {
+    @age + decade * years_per_decade
+  }
+}
+
+// The timber from cutting the stand at the start of the decade.
+pub fn Stand.timber_in(self, decade: Decade) -> Int { @growth.timber(@area, @age_in(none, decade)) }
+
+pub fn Council.is_open(self, stand: Stand, cut: Cut, decade: Decade) -> Bool {
+  stand.age_in(cut, decade) < @regrowth_years
+}
+
+pub fn Council.is_old(self, stand: Stand, cut: Cut, decade: Decade) -> Bool {
+  stand.age_in(cut, decade) >= @old_forest_age
+}
+
+pub fn Council.is_mature(self, stand: Stand, decade: Decade) -> Bool {
+  stand.age_in(none, decade) >= @min_harvest_age
+}
+
+// Planning by decades hides nothing from someone who walks the forest. Whichever year a stand is
+// cut in, ground that hasn't regrown is counted as open, and what's counted as old really is.
+pub proof fn holds_in_every_year(council: Council, stand: Stand, cut_year: Int, year: Int) {
+  require 0 <= cut_year < 1_000, 0 <= year < 1_000
+
+  spec true_age = if year < cut_year { stand.age + year } else { year - cut_year }
+  claim if true_age < council.regrowth_years { council.is_open(stand, cut_year / 10, year / 10) }
+  claim if council.is_old(stand, cut_year / 10, year / 10) { true_age >= council.old_forest_age }
+  claim if council.is_mature(stand, cut_year / 10) {
+    stand.age + cut_year >= council.min_harvest_age
+  }
+}
+
+// Why a stand can't be cut in any decade.
+pub type Barrier = protected | no_road | barred_road(road: RoadId, crossed: StandId)
+
+// Whether building this road would disturb a protected stand.
+pub spec fn Forest.disturbs_protected(self, road: Road) -> Bool {
+  road.status is :proposed
+    and any crossed in road.crosses { crossed < @stands.size and @stands[crossed].is_protected }
+}
+
+pub spec fn Forest.may_cut(self, stand: Stand) -> Bool {
+  start = stand.road else return false
+  not stand.is_protected and every id, road in @network.roads {
+    if @network.leads_over(start, id) { not @disturbs_protected(road) }
+  }
+}
+
+pub fn Forest.barrier(self, id: StandId) -> Barrier? {
+  require id < @stands.size
+  claim (result is none) == @may_cut(@stands[id])
+
+  if @stands[id].is_protected { return :protected }
+  start = @stands[id].road else return :no_road
+  for road_id in @network.route(start) {
+    road = @network.roads[road_id]
+    if road.status is :existing { continue }
+    if road.crosses.first_where(crossed => @stands[crossed].is_protected) is some(crossed) {
+      return :barred_road(road_id, crossed)
+    }
+  }
+
+  none
+}

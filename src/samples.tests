@@ -1,0 +1,40 @@
+// Small forests for the other tests to start from.
+import ./forest { Council, Forest, Stand }
+import ./growth { GrowthPoint, GrowthTable }
+import ./roads { Network, Road, RoadId, StandId }
+import ./units { Years }
+
+// A stand of area 10. From the age of 100, it holds 1,000 units of timber.
+pub fn stand_aged(age: Years, name: Str = "stand") -> Stand {
+  growth = GrowthTable { points: [GrowthPoint { age: 100, stocking: 100 }] }
+  Stand { name, area: 10, age, growth, road: 0, is_protected: false }
+}
+
+pub fn existing_road(joins: RoadId?) -> Road {
+  Road { name: "main", joins, status: :existing, build_cost: 0, open_cost: 10, crosses: [] }
+}
+
+pub fn proposed_road(joins: RoadId?, crosses: [StandId]) -> Road {
+  Road { name: "spur", joins, status: :proposed, build_cost: 500, open_cost: 10, crosses }
+}
+
+// Stands of these ages in a row, on one road. Two of them fit in an opening, and three don't.
+pub fn row_of(ages: [Years]) -> Forest {
+  var stands = List<Stand>(), borders = List<(StandId, StandId)>()
+  for id, age in ages {
+    stands.push(stand_aged(age, "s{id}"))
+    if id > 0 { borders.push((id - 1, id)) }
+  }
+
+  council = Council {
+    decades: 4,
+    max_opening_area: 20,
+    regrowth_years: 10,
+    old_forest_age: 150,
+    min_old_forest_area: 0,
+    min_harvest_age: 60,
+    timber_goal: none,
+  }
+
+  Forest { council, stands, borders, network: Network { roads: [existing_road(none)] } }
+}
