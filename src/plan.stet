@@ -1,0 +1,122 @@
+// A schedule that keeps the council's limits. The search only proposes a schedule. Nothing can be
+// reported until `approve` has turned it into a Plan.
+import ./forest { Cut, Forest }
+import ./openings { Opening, area_of, is_opening, largest_opening }
+import ./roads { StandId }
+import ./units { Area, Decade }
+
+pub type Plan { pub readonly forest: Forest, pub readonly cuts: List<Cut> }
+  claim @cuts.size == @forest.stands.size
+  claim every id, stand in @forest.stands {
+    if @cuts[id] is some(decade) {
+      @forest.may_cut(stand)
+        and decade < @forest.council.decades
+        and @forest.council.is_mature(stand, decade)
+    }
+  }
+  claim every decade in 0..@forest.council.decades { keeps_openings_small(@forest, @cuts, decade) }
+  claim every decade in 0..@forest.council.decades {
+    old_forest_units(@forest, @cuts, decade) >= @forest.council.min_old_forest_area.units
+  }
+
+pub type Breach =
+  | cut_not_allowed(stand: StandId)
+  | opening_too_large(decade: Decade, opening: Opening)
+  | too_little_old_forest(decade: Decade, area: Area)
+
+spec fn keeps_openings_small(forest: Forest, cuts: [Cut], decade: Decade) -> Bool {
+  every group: List<StandId> {
+    if is_opening(forest, cuts, decade, group) {
+      area_of(forest, group) <= forest.council.max_opening_area.units
+    }
+  }
+}
+
+spec fn old_forest_units(forest: Forest, cuts: [Cut], decade: Decade) -> Int {
+  require cuts.size == forest.stands.size
+
+  range_list(0, cuts.size).sum(id => {
+    stand = forest.stands[id]
+    if forest.council.is_old(stand, cuts[id], decade) { stand.area.units } else { 0 }
+  })
+}
+
+fn old_forest_area(forest: Forest, cuts: [Cut], decade: Decade) -> Area {
+  require cuts.size == forest.stands.size
+  claim result.units == old_forest_units(forest, cuts, decade)
+
+  var total: Area = 0
+  for id, stand in forest.stands {
+    if forest.council.is_old(stand, cuts[id], decade) { total += stand.area }
+  }
+
+  total
+}
+
+// Fails with the first rule that the schedule breaks.
+pub fn approve(forest: Forest, cuts: [Cut]) -> Plan {
+  require cuts.size == forest.stands.size
+  claim if succeeds { identical(result.forest, forest) and result.cuts == cuts }
+
+  council = forest.council
+  for id, stand in forest.stands {
+    decade = cuts[id] else continue
+    is_allowed =
+      forest.barrier(id) is none and decade < council.decades and council.is_mature(stand, decade)
+    if not is_allowed { fail Breach.cut_not_allowed(id) }
+  }
+
+  for decade in 0..council.decades {
+    opening = largest_opening(forest, cuts, decade)
+    if opening.area > council.max_opening_area { fail Breach.opening_too_large(decade, opening) }
+
+    old_area = old_forest_area(forest, cuts, decade)
+    if old_area < council.min_old_forest_area {
+      fail Breach.too_little_old_forest(decade, old_area)
+    }
+  }
+
+  Plan { forest, cuts }
+}
+
+// The plan that cuts nothing. It fails if the forest breaks a limit as it stands.
+pub fn untouched(forest: Forest) -> Plan {
+  claim if succeeds { identical(result.forest, forest) }
+
+  no_cuts: List<Cut> = List.filled(forest.stands.size, none)
+  approve(forest, no_cuts)
+}
+
+pub fn Plan.old_forest(self, decade: Decade) -> Area {
+  claim result.units == old_forest_units(@forest, @cuts, decade)
+  claim if decade < @forest.council.decades { result >= @forest.council.min_old_forest_area }
+
+  old_forest_area(@forest, @cuts, decade)
+}
+
+pub fn Plan.open_ground(self, decade: Decade) -> Area {
+  var total: Area = 0
+  for id, stand in @forest.stands {
+    if @forest.council.is_open(stand, @cuts[id], decade) { total += stand.area }
+  }
+
+  total
+}
+
+pub fn Plan.stands_cut_in(self, decade: Decade) -> List<StandId> {
+  claim every id, cut in @cuts { result.has(id) == (cut == decade) }
+
+  // No crew is ever sent to a protected stand.
+  claim every id in result { id < @cuts.size and not @forest.stands[id].is_protected }
+
+  var stands = List<StandId>()
+  for id, cut in @cuts {
+    if cut == decade { stands.push(id) }
+  }
+
+  stands
+}
+
+pub fn Plan.timber(self, decade: Decade) -> Int {
+  @stands_cut_in(decade).sum(id => @forest.stands[id].timber_in(decade))
+}

@@ -1,0 +1,48 @@
+import ./roads { Network }
+import ./samples { existing_road, proposed_road, row_of }
+
+test "a cut is refused if the stand is protected, barred, out of reach or too young" {
+  var forest = row_of([90, 90, 90, 45])
+  forest.network = Network { roads: [existing_road(none), proposed_road(0, [0])] }
+  forest.stands[0].is_protected = true
+  forest.stands[1].road = 1
+  forest.stands[2].road = none
+
+  expect approve(forest, [0, none, none, none]) fails :cut_not_allowed(0)
+  expect approve(forest, [none, 0, none, none]) fails :cut_not_allowed(1)
+  expect approve(forest, [none, none, 0, none]) fails :cut_not_allowed(2)
+  expect approve(forest, [none, none, none, 1]) fails :cut_not_allowed(3)
+  expect approve(forest, [none, none, none, 2]).stands_cut_in(2) == [3]
+}
+
+test "a cut after the plan's last decade is refused" {
+  expect approve(row_of([90]), [4]) fails :cut_not_allowed(0)
+}
+
+test "an opening may reach the limit, but not pass it" {
+  var forest = row_of([90, 90, 90])
+  expect approve(forest, [0, 0, 2]).open_ground(1) == 20
+  expect approve(forest, [0, 0, 1]) fails :opening_too_large(1, _)
+
+  forest.stands[0].area = 10.01
+  expect approve(forest, [0, 0, 2]) fails :opening_too_large(0, _)
+}
+
+test "old forest can be cut only once other forest has grown old in its place" {
+  var forest = row_of([200, 130])
+  forest.council.min_old_forest_area = 10
+  expect approve(forest, [1, none]) fails :too_little_old_forest(1, _)
+  expect approve(forest, [2, 0]) fails :too_little_old_forest(2, _)
+  expect approve(forest, [2, none]).old_forest(each(0..4)) == 10
+}
+
+test "a forest can break a limit before anything is cut" {
+  expect untouched(row_of([1, 2, 3])) fails :opening_too_large(0, _)
+}
+
+test "each decade's figures follow from the cuts" {
+  plan = approve(row_of([200, 70, 140, 5]), [2, 1, none, none])
+  expect List.filled_by(4, decade => plan.timber(decade)) == [0, 800, 1000, 0]
+  expect List.filled_by(4, decade => plan.open_ground(decade)) == [10, 10, 20, 10]
+  expect List.filled_by(4, decade => plan.old_forest(decade)) == [10, 20, 10, 10]
+}
