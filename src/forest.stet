@@ -19,13 +19,13 @@ pub data Council {
   where regrowth_years >= 1, "regrowth_years must be at least 1",
     old_forest_age >= regrowth_years, "old_forest_age must be at least regrowth_years"
 
-Council is Json
+pub Council is Json
 
 pub data Stand {
   name: Text,
   area: StandArea,
   age: Years,  // At the start of the plan.
-  growth: GrowthTable,
+  growth: Frozen<GrowthTable>,
   road: RoadId?,
   is_protected: Bool,
 }

@@ -6,7 +6,7 @@ import ./units { Years }
 
 // A stand of area 10. From the age of 100, it holds 1,000 units of timber.
 pub fn stand_aged(age: Years, name: Str = "stand") -> Stand {
-  growth = GrowthTable { points: [GrowthPoint { age: 100, stocking: 100 }] }
+  growth = Frozen.of(GrowthTable { points: [GrowthPoint { age: 100, stocking: 100 }] })
   Stand { name, area: 10, age, growth, road: 0, is_protected: false }
 }
 

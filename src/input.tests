@@ -1,0 +1,121 @@
+const council_text = """
+  \{
+    "decades": 4, "max_opening_area": 20, "regrowth_years": 10,
+    "old_forest_age": 150, "min_old_forest_area": 7.5, "min_harvest_age": 60
+  }
+  """
+
+fn sample() -> Sources {
+  Sources {
+    council: council_text,
+    stands: "stand,area,age,growth_table,road,protected\nA,12.5,80,fir,spur,no\nB,9,300,fir,,yes\n",
+    neighbors: "stand,neighbor\nA,B\nB,A\n",
+    growth: "growth_table,age,volume\nfir,100,500\nfir,50,100\n",
+    roads: "road,joins,status,build_cost,open_cost,crosses\n"
+      + "spur,main,proposed,90,5,A; B\nmain,,existing,0,7,\n",
+  }
+}
+
+fn Sources.text_of(self, source: Source) -> edit Text {
+  match source {
+    :council => @council
+    :stands => @stands
+    :neighbors => @neighbors
+    :growth => @growth
+    :roads => @roads
+  }
+}
+
+// The message for the sample with one edit, which has to blame the file that was edited.
+fn complaint(source: Source, from: Str, to: Str) -> Text {
+  var sources = sample()
+  edit text = sources.text_of(source)
+  text = text.replace(from, to)
+  _ = parse(sources) catch e {
+    return if e.source == source { e.message } else { "wrong file" }
+  }
+
+  "accepted"
+}
+
+test "the five files make a forest, whatever order their rows are in" {
+  forest = parse(sample())
+  expect forest.council.min_old_forest_area == 7.5 and forest.council.timber_goal is none
+  expect forest.stands.map(stand => stand.is_protected) == [false, true]
+  expect forest.stands[0].road == 1 and forest.stands[1].road is none
+  expect forest.stands[0].timber_in(0) == 4250
+  expect forest.borders == [(0, 1)]
+  expect forest.network.roads[1] == Road {
+    name: "spur",
+    joins: 0,
+    status: :proposed,
+    build_cost: 90,
+    open_cost: 5,
+    crosses: [0, 1],
+  }
+}
+
+test "a spreadsheet's marks, capitals, spaces, empty rows and extra columns are accepted" {
+  neighbors = "\u{feff}Neighbor, Stand ,length\r\n A , B,120\r\n,,\r\n"
+  expect parse(Sources { ..sample(), neighbors }).borders == [(0, 1)]
+}
+
+test "a name that isn't defined is refused" {
+  expect complaint(:stands, "spur", "spr") == `line 2: there is no road "spr"`
+  expect complaint(:stands, "300,fir", "300,oak") == `line 3: there is no growth table "oak"`
+  expect complaint(:neighbors, "B,A", "B,a") == `line 3: there is no stand "a"`
+  expect complaint(:roads, "A; B", "A B") == `line 2: there is no stand "A B"`
+  expect complaint(:roads, "spur,main", "spur,man") == `line 2: there is no road "man"`
+}
+
+test "a name that's missing, repeated or ambiguous is refused" {
+  expect complaint(:stands, "B,", "A,") == `line 3: stand "A" is listed twice`
+  expect complaint(:stands, "B,", ",") == "line 3: the stand has no name"
+  expect complaint(:stands, "B,", "B;C,") == "line 3: a stand's name can't have a semicolon"
+  expect complaint(:roads, "spur,", "main,") == `line 3: road "main" is listed twice`
+  expect complaint(:growth, "fir,50", ",50") == "line 3: the growth table has no name"
+  expect complaint(:growth, "fir,50", "fir,100") == `line 3: growth table "fir" has age 100 twice`
+  expect complaint(:neighbors, "B,A", "B,B") == `line 3: stand "B" can't be its own neighbor`
+}
+
+test "roads that make no sense are refused" {
+  expect complaint(:roads, "main,,", "main,spur,")
+    == `line 2: road "spur" leads back to itself, and never to the highway`
+  expect complaint(:roads, "proposed", "existing")
+    == `line 2: road "spur" exists already, so its build_cost must be 0`
+}
+
+test "whether a stand is protected has to be said plainly" {
+  expect complaint(:stands, "protected", "sacred") == `there is no column "protected"`
+  expect complaint(:stands, "yes", "")
+    == "protected: is empty, but must be true or false, on line 3"
+  expect complaint(:stands, "yes", "maybe") == "protected: must be true or false, on line 3"
+}
+
+test "a number outside its range is refused" {
+  expect complaint(:stands, "12.5", each("0", "-1", "1000001"))
+    == "area: must be 0.01 to 1000000, on line 2"
+  expect complaint(:stands, "12.5", "12.505")
+    == "area: must be a number with at most 2 decimal places, on line 2"
+  expect complaint(:council, `"decades": 4`, `"decades": 0`) == `"decades": must be 1 to 100`
+  expect complaint(:council, "150", "5") == "old_forest_age must be at least regrowth_years"
+}
+
+test "a misspelled setting is refused" {
+  expect complaint(:council, `"decades": 4`, `"decades": 4, "timber_gaol": 9`)
+    == "line 2: timber_gaol isn't allowed here. Did you mean timber_goal?"
+}
+
+test "a damaged file is read or refused, and never causes a panic" (
+  source: Source,
+  position: u16,
+  byte: u8?,
+) {
+  var sources = sample()
+  edit text = sources.text_of(source)
+  var bytes = copy text.bytes
+  at = Int(position) % bytes.size
+  if byte is some(new_byte) { bytes[at] = new_byte } else { bytes.truncate(at) }
+  text = bytes.utf8_lossy()
+  _ = parse(sources) catch e { expect not e.message.is_empty() }
+}
