@@ -1,0 +1,162 @@
+// A schedule that's being improved. It takes a move only if the limits still hold, and looks at
+// just the ground that the move affects. plan.stet checks the finished schedule without any of this
+// code.
+import ./forest { Cut, Forest }
+import ./plan { Plan }
+import ./roads { StandId }
+import ./units { Area, Decade }
+
+pub data Change { stand: StandId, from: Cut, to: Cut }
+
+fn Change.undone(self) -> Change { Change { stand: @stand, from: @to, to: @from } }
+
+pub type Draft {
+  pub readonly forest: Forest,
+  pub readonly cuts: List<Cut>,
+
+  // For each stand, the first decade in which it could be cut, if there is one.
+  pub readonly earliest: List<Decade?>,
+
+  // The stands that have such a decade.
+  pub readonly available: List<StandId>,
+
+  // The totals for each decade.
+  pub readonly timber: List<Int>,
+  old_forest: List<Area>,
+
+  // The timber that each stand would give in each decade, with a row for each stand.
+  yields: List<Int>,
+  pub readonly neighbors: List<List<StandId>>,
+
+  // Scratch space for measuring an opening, which is left empty and unmarked.
+  opening: List<StandId> = [],
+  is_in_opening: List<Bool>,
+}
+
+pub fn Draft.new(plan: Plan) -> Draft {
+  forest = plan.forest
+  decades = forest.council.decades
+  earliest = List.filled_by(forest.stands.size, id => earliest_cut(forest, id))
+  var available = List<StandId>(), yields = List<Int>()
+  for id, stand in forest.stands {
+    if earliest[id] is not none { available.push(id) }
+    for decade in 0..decades { yields.push(stand.timber_in(decade)) }
+  }
+
+  var neighbors = List.filled(forest.stands.size, List<StandId>())
+  for (one, other) in forest.borders {
+    neighbors[one].push(other)
+    neighbors[other].push(one)
+  }
+
+  Draft {
+    forest,
+    cuts: plan.cuts,
+    earliest,
+    available,
+    timber: List.filled_by(decades, decade => plan.timber(decade)),
+    old_forest: List.filled_by(decades, decade => plan.old_forest(decade)),
+    yields,
+    neighbors,
+    is_in_opening: List.filled(forest.stands.size, false),
+  }
+}
+
+fn earliest_cut(forest: Forest, id: StandId) -> Decade? {
+  if forest.barrier(id) is not none { return none }
+  stand = forest.stands[id]
+  for decade in 0..forest.council.decades {
+    if forest.council.is_mature(stand, decade) and stand.timber_in(decade) > 0 { return decade }
+  }
+
+  none
+}
+
+pub fn Draft.yield_of(self, stand: StandId, decade: Decade) -> Int {
+  @yields[stand * @forest.council.decades + decade]
+}
+
+// Whether the stand itself allows this, whatever becomes of the others. Ground is never cleared for
+// no timber.
+pub fn Draft.allows(self, stand: StandId, cut: Cut) -> Bool {
+  decade = cut else return true
+  @earliest[stand] is some(earliest) and earliest <= decade and @yield_of(stand, decade) > 0
+}
+
+// The timber that the decade would have if the move were made.
+pub fn Draft.timber_after(self, move: [Change], decade: Decade) -> Int {
+  var timber = @timber[decade]
+  for change in move {
+    if change.from == decade { timber -= @yield_of(change.stand, decade) }
+    if change.to == decade { timber += @yield_of(change.stand, decade) }
+  }
+
+  timber
+}
+
+// A limit that a move would break.
+pub type Limit = old_forest | opening
+
+// Makes all of the changes, which are to different stands, or else returns the limit that's in the
+// way and makes none.
+pub fn Draft.try_move(edit self, move: [Change]) -> Limit? {
+  for change in move { @apply(change) }
+  broken = try @broken_limit(move)
+  for change in move { @apply(change.undone()) }
+  broken
+}
+
+fn Draft.apply(edit self, change: Change) {
+  require @cuts[change.stand] == change.from
+
+  @cuts[change.stand] = change.to
+  if change.from is some(decade) { @timber[decade] -= @yield_of(change.stand, decade) }
+  if change.to is some(decade) { @timber[decade] += @yield_of(change.stand, decade) }
+
+  council = @forest.council
+  stand = @forest.stands[change.stand]
+  for decade in 0..council.decades {
+    if council.is_old(stand, change.from, decade) { @old_forest[decade] -= stand.area }
+    if council.is_old(stand, change.to, decade) { @old_forest[decade] += stand.area }
+  }
+}
+
+fn Draft.broken_limit(edit self, move: [Change]) -> Limit? {
+  if @old_forest.any(area => area < @forest.council.min_old_forest_area) { return :old_forest }
+
+  // Dropping a cut never opens ground, so only the openings around the new cuts can have grown.
+  for change in move {
+    cut_decade = change.to else continue
+    for decade in cut_decade..@forest.council.decades {
+      if not @is_open(change.stand, decade) { break }
+      if not @opening_fits(change.stand, decade) { return :opening }
+    }
+  }
+
+  none
+}
+
+fn Draft.is_open(self, stand: StandId, decade: Decade) -> Bool {
+  @forest.council.is_open(@forest.stands[stand], @cuts[stand], decade)
+}
+
+// Spreads out from an open stand, and stops as soon as it has found too much open ground.
+fn Draft.opening_fits(edit self, start: StandId, decade: Decade) -> Bool {
+  limit = @forest.council.max_opening_area
+  var area: Area = @forest.stands[start].area, next = 0
+  @opening.push(start)
+  @is_in_opening[start] = true
+  while next < @opening.size and area <= limit {
+    for neighbor in @neighbors[@opening[next]] {
+      if @is_in_opening[neighbor] or not @is_open(neighbor, decade) { continue }
+      @opening.push(neighbor)
+      @is_in_opening[neighbor] = true
+      area += @forest.stands[neighbor].area
+    }
+
+    next += 1
+  }
+
+  while @opening.pop() is some(stand) { @is_in_opening[stand] = false }
+  area <= limit
+}

@@ -1,0 +1,64 @@
+import random
+import ./model { ground_in, keeps_rules, random_cut, random_forest }
+import ./openings { largest_opening }
+import ./plan { approve, untouched }
+import ./samples { row_of }
+
+fn cutting(stand: StandId, decade: Decade) -> Change { Change { stand, from: none, to: decade } }
+
+test "a cut that would join two clearings waits for them to regrow" {
+  var draft = Draft.new(approve(row_of([90, 90, 90]), [0, none, 0]))
+  expect draft.try_move([cutting(1, each(0, 1))]) == :opening
+  expect draft.cuts == [0, none, 0] and draft.timber == [1800, 0, 0, 0]
+  expect draft.try_move([cutting(1, 2)]) is none
+  expect draft.cuts == [0, 2, 0] and draft.timber == [1800, 0, 1000, 0]
+}
+
+test "one old stand can be cut in place of another" {
+  var forest = row_of([200, 200])
+  forest.council.min_old_forest_area = 10
+  var draft = Draft.new(approve(forest, [0, none]))
+  expect draft.try_move([cutting(1, 3)]) == :old_forest
+  expect draft.try_move([cutting(1, 3), cutting(0, 0).undone()]) is none
+}
+
+test "a stand is available from the decade that it's old enough" {
+  var forest = row_of([60, 45, 29, 90])
+  forest.stands[3].is_protected = true
+  draft = Draft.new(untouched(forest))
+  expect draft.earliest == [0, 2, none, none] and draft.available == [0, 1]
+}
+
+test "a draft, the final check and the model agree on every move" (seed: u32) {
+  var rng = random.new(seed)
+  forest = random_forest(edit rng, 8)
+  start = untouched(forest) catch _ {
+    expect not keeps_rules(forest, [none; 8])
+    return
+  }
+
+  var draft = Draft.new(start)
+  for _ in 0..25 {
+    var move = List<Change>(), wanted = copy draft.cuts
+    for stand in rng.sample(List.filled_by(8, id => Size(id)), rng.between(1, 2)) {
+      wanted[stand] = random_cut(edit rng, forest)
+      move.push(Change { stand, from: draft.cuts[stand], to: wanted[stand] })
+    }
+
+    is_fair = keeps_rules(forest, wanted)
+    is_approved = (approve(forest, wanted).cuts == wanted) catch _ { false }
+    expect is_approved == is_fair
+    if move.all(change => draft.allows(change.stand, change.to)) {
+      expect (draft.try_move(move) is none) == is_fair
+    }
+  }
+
+  end = approve(forest, draft.cuts)
+  for decade in 0..forest.council.decades {
+    ground = ground_in(forest, end.cuts, decade)
+    expect end.open_ground(decade) == ground.open and end.old_forest(decade) == ground.old_forest
+    expect largest_opening(forest, end.cuts, decade).area == ground.largest_opening
+    expect draft.timber[decade] == end.timber(decade)
+      and draft.old_forest[decade] == ground.old_forest
+  }
+}

@@ -1,0 +1,135 @@
+// Random small forests, and a slow model of the rules. The model is written from the spec's words,
+// a year at a time, and calls none of the program's logic.
+import random
+import ./forest { Council, Cut, Forest, Stand }
+import ./growth { GrowthPoint, GrowthTable }
+import ./roads { Network, Road, RoadId, StandId }
+import ./units { Area }
+
+pub fn random_forest(edit rng: random.Rng, size: Size) -> Forest {
+  var roads = List<Road>(), stands = List<Stand>(), borders = List<(StandId, StandId)>()
+  for id in 0..rng.between(1, 4) { roads.push(random_road(edit rng, id, size)) }
+  for id in 0..size {
+    point = GrowthPoint {
+      age: rng.between(1, 150),
+      stocking: if rng.chance(0.05) { 0 } else { 300 },
+    }
+
+    stands.push(Stand {
+      name: "s{id}",
+      area: Area(rng.between(1, 10)),
+      age: rng.below(160),
+      growth: Frozen.of(GrowthTable { points: [point] }),
+      road: if rng.chance(0.1) { none } else { rng.below(roads.size) },
+      is_protected: rng.chance(0.15),
+    })
+
+    for other in 0..id {
+      if rng.chance(0.4) {
+        borders.push(if rng.chance(0.5) { (id, other) } else { (other, id) })
+      }
+    }
+  }
+
+  old_forest_age = rng.between(25, 120)
+  old_area = stands.filter(stand => stand.age >= old_forest_age).sum(stand => stand.area.units)
+  council = Council {
+    decades: rng.between(1, 6),
+    max_opening_area: Area(rng.between(6, 20)),
+    regrowth_years: rng.between(1, 25),
+    old_forest_age,
+    min_old_forest_area: Area(rng.between(0, old_area / 100 + 1)),
+    min_harvest_age: rng.below(80),
+    timber_goal: if rng.chance(0.3) { none } else { rng.between(500, 6_000) },
+    timber_tolerance_percent: rng.below(30),
+  }
+
+  Forest { council, stands, borders, network: Network { roads } }
+}
+
+fn random_road(edit rng: random.Rng, id: RoadId, stand_count: Size) -> Road {
+  is_new = rng.chance(0.5)
+  Road {
+    name: "r{id}",
+    joins: if id == 0 or rng.chance(0.3) { none } else { rng.below(id) },
+    status: if is_new { :proposed } else { :existing },
+    build_cost: if is_new { rng.below(500) } else { 0 },
+    open_cost: rng.below(100),
+    crosses: List.filled_by(min(stand_count, 2), _ => Size(rng.below(stand_count))),
+  }
+}
+
+// The youngest that a stand could be during the decade, whichever year of its own decade it's cut.
+fn youngest(stand: Stand, cut: Cut, decade: Int) -> Int {
+  var age: Int = stand.age, lowest = Int.max_value()
+  for year in 0..(decade + 1) * 10 {
+    is_being_cut = cut is some(cut_decade) and cut_decade == year / 10
+    if is_being_cut { age = 0 }
+    if year / 10 == decade { lowest = min(lowest, age) }
+    if not is_being_cut { age += 1 }
+  }
+
+  lowest
+}
+
+pub data Ground { open: Area = 0, largest_opening: Area = 0, old_forest: Area = 0 }
+
+pub fn ground_in(forest: Forest, cuts: [Cut], decade: Int) -> Ground {
+  ages = List.filled_by(cuts.size, id => youngest(forest.stands[id], cuts[id], decade))
+  is_open = ages.map(age => age < forest.council.regrowth_years)
+  var ground = Ground {}
+  for id, stand in forest.stands {
+    if ages[id] >= forest.council.old_forest_age { ground.old_forest += stand.area }
+    if not is_open[id] { continue }
+    ground.open += stand.area
+
+    var merged = Set<StandId>(), area: Area = 0
+    merged.add(id)
+    for _ in forest.stands {
+      for (one, other) in forest.borders {
+        if merged.has(one) and is_open[other] { merged.add(other) }
+        if merged.has(other) and is_open[one] { merged.add(one) }
+      }
+    }
+
+    for member in merged { area += forest.stands[member].area }
+    ground.largest_opening = max(ground.largest_opening, area)
+  }
+
+  ground
+}
+
+// The roads that a stand's timber goes out on.
+pub fn way_out(forest: Forest, from: RoadId?) -> List<RoadId> {
+  road = from else return []
+  way_out(forest, forest.network.roads[road].joins) + [road]
+}
+
+pub fn keeps_rules(forest: Forest, cuts: [Cut]) -> Bool {
+  council = forest.council
+  for id, stand in forest.stands {
+    decade = cuts[id] else continue
+    if stand.is_protected or stand.road is none { return false }
+    if decade >= council.decades or stand.age + 10 * decade < council.min_harvest_age {
+      return false
+    }
+
+    for road_id in way_out(forest, stand.road) {
+      road = forest.network.roads[road_id]
+      crosses_protected = road.crosses.any(crossed => forest.stands[crossed].is_protected)
+      if road.status is :proposed and crosses_protected { return false }
+    }
+  }
+
+  for decade in 0..council.decades {
+    ground = ground_in(forest, cuts, decade)
+    if ground.largest_opening > council.max_opening_area { return false }
+    if ground.old_forest < council.min_old_forest_area { return false }
+  }
+
+  true
+}
+
+pub fn random_cut(edit rng: random.Rng, forest: Forest) -> Cut {
+  if rng.chance(0.25) { none } else { rng.below(forest.council.decades) }
+}
