@@ -10,6 +10,16 @@ pub data Change { stand: StandId, from: Cut, to: Cut }
 
 fn Change.undone(self) -> Change { Change { stand: @stand, from: @to, to: @from } }
 
+// Visits each decade whose cuts the move changes, once.
+pub fn each_decade(move: [Change], visit: fn(Decade)) {
+  for at, change in move {
+    for cut in [change.from, change.to] {
+      decade = cut else continue
+      if not move[..at].any(earlier => earlier.from == cut or earlier.to == cut) { visit(decade) }
+    }
+  }
+}
+
 pub type Draft {
   pub readonly forest: Forest,
   pub readonly cuts: List<Cut>,
@@ -74,6 +84,12 @@ fn earliest_cut(forest: Forest, id: StandId) -> Decade? {
 
 pub fn Draft.yield_of(self, stand: StandId, decade: Decade) -> Int {
   @yields[stand * @forest.council.decades + decade]
+}
+
+pub fn Draft.best_yield(self, stand: StandId) -> Int {
+  var best = 0
+  for decade in 0..@forest.council.decades { best = max(best, @yield_of(stand, decade)) }
+  best
 }
 
 // Whether the stand itself allows this, whatever becomes of the others. Ground is never cleared for

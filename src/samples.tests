@@ -38,3 +38,11 @@ pub fn row_of(ages: [Years]) -> Forest {
 
   Forest { council, stands, borders, network: Network { roads: [existing_road(none)] } }
 }
+
+// A square of mature stands, each of which holds 1,000 units of timber in every decade.
+pub fn square_of(side: Size) -> Forest {
+  var forest = row_of(List.filled(side * side, Years(100)))
+  forest.borders.retain(border => border.1 % side != 0)
+  for id in side..side * side { forest.borders.push((id - side, id)) }
+  forest
+}

@@ -1,0 +1,94 @@
+// Improves a draft by simulated annealing. It tries small random moves, and takes those that help.
+// Early on it also takes some that don't, so that it can find its way out of a dead end.
+import random
+import ./draft { Change, Draft }
+import ./forest { Cut }
+import ./roads { StandId }
+
+// What a search is after.
+pub trait Aim {
+  // How much worse the move would make the draft, or none if the aim rules it out.
+  loss(self, draft: Draft, move: [Change]) -> F64?
+
+  // The size of loss that's often taken at the start of the search.
+  typical_loss(self) -> F64
+
+  // Is called for each move that's made.
+  record(edit self, move: [Change])
+
+  // Orders whole drafts, with the best lowest.
+  rank(self, draft: Draft) -> List<Int>
+}
+
+const tries_per_stand = 2  // In each round.
+const min_tries = 500
+
+// The last round's temperature, as a share of the first's.
+const final_cooling = 0.002
+
+// Returns the best schedule that any round ended on, or the draft's own if none was better.
+pub fn improve<A: Aim>(
+  take draft: Draft,
+  take aim: A,
+  rounds: Size,
+  edit rng: random.Rng,
+) -> List<Cut> {
+  var best = copy draft.cuts, best_rank = aim.rank(draft), move = List<Change>()
+  if draft.available.is_empty() { return best }
+
+  for round in 0..rounds {
+    temperature = aim.typical_loss() * final_cooling.pow(F64(round + 1) / F64(rounds))
+    for _ in 0..max(draft.available.size * tries_per_stand, min_tries) {
+      propose(draft, edit rng, edit move)
+      if not move.all(
+        change => change.from != change.to and draft.allows(change.stand, change.to)
+      ) {
+        continue
+      }
+
+      loss = aim.loss(draft, move) else continue
+      is_wanted = loss <= 0.0 or rng.float() < (-loss / temperature).exp()
+      if is_wanted and draft.try_move(move) is none { aim.record(move) }
+    }
+
+    rank = aim.rank(draft)
+    if rank < best_rank { (best, best_rank) = (draft.cuts, rank) }
+  }
+
+  best
+}
+
+// Fills `move` with a new decade for one stand, and usually a change that makes room for that.
+fn propose(draft: Draft, edit rng: random.Rng, edit move: List<Change>) {
+  first = random_change(draft, random_stand(draft.available, edit rng), edit rng)
+  neighbors = draft.neighbors[first.stand]
+  move.clear()
+  move.push(first)
+  if rng.chance(0.3) { return }
+
+  // A neighbor makes room in an opening. Any stand can make room in the flow or the old forest.
+  is_neighbor = not neighbors.is_empty() and rng.chance(0.25)
+  other = if is_neighbor {
+    random_stand(neighbors, edit rng)
+  } else {
+    random_stand(draft.available, edit rng)
+  }
+
+  if other == first.stand { return }
+  if rng.chance(0.75) {
+    move[0].to = draft.cuts[other]
+    move.push(Change { stand: other, from: draft.cuts[other], to: first.from })
+  } else {
+    move.push(random_change(draft, other, edit rng))
+  }
+}
+
+fn random_stand(stands: [StandId], edit rng: random.Rng) -> StandId {
+  stands[rng.below(stands.size)]
+}
+
+fn random_change(draft: Draft, stand: StandId, edit rng: random.Rng) -> Change {
+  decades = draft.forest.council.decades
+  choice = rng.below(decades + 1)
+  Change { stand, from: draft.cuts[stand], to: if choice < decades { choice } else { none } }
+}

@@ -1,0 +1,63 @@
+import ./model { keeps_rules, random_forest }
+import ./samples { row_of, square_of }
+
+fn planned(forest: Forest) -> Plan { make_plan(forest, rounds: 40, seed: 1) }
+
+fn Plan.flow(self) -> List<Int> {
+  List.filled_by(@forest.council.decades, decade => @timber(decade))
+}
+
+test "a goal that's within reach is met, and no more is cut" {
+  var forest = square_of(4)
+  forest.council.timber_goal = 2_000
+  expect planned(forest).flow() == [2_000; 4]
+}
+
+test "with no goal, or one that's out of reach, the timber is shared evenly" {
+  var forest = square_of(4)
+  forest.council.timber_goal = each(none, 6_000, 1_000_000_000_000)
+  expect planned(forest).flow() == [4_000; 4]
+}
+
+test "decades with nothing old enough to cut don't hold back the rest" {
+  var forest = row_of([100; 6])
+  forest.council.min_harvest_age = 120
+  forest.borders = []
+  expect planned(forest).flow() == [0, 0, 3_000, 3_000]
+}
+
+test "old forest is kept even though the goal is missed" {
+  var forest = row_of([200; 8])
+  forest.council.timber_goal = 2_000
+  forest.council.min_old_forest_area = 30.01
+  plan = planned(forest)
+  expect plan.flow() == [1_000; 4] and plan.old_forest(3) == 40
+}
+
+test "a forest with fewer stands than decades is still harvested" {
+  expect planned(row_of([100, 100])).flow().sorted() == [0, 0, 1_000, 1_000]
+}
+
+test "a stand that's larger than an opening may be is left standing" {
+  var forest = row_of([100])
+  forest.stands[0].area = 20.01
+  expect planned(forest).cuts == [none]
+}
+
+test "a forest with nothing to cut gets a plan" {
+  expect planned(row_of([])).flow() == [0; 4]
+  expect planned(row_of([12, 15])).flow() == [0; 4]
+}
+
+test "a plan keeps the model's rules, and is refused only if cutting nothing breaks them" (
+  seed: u32,
+) {
+  var rng = random.new(seed)
+  forest = random_forest(edit rng, 10)
+  plan = make_plan(forest, rounds: 2, seed: seed) catch _ {
+    expect not keeps_rules(forest, [none; 10])
+    return
+  }
+
+  expect keeps_rules(forest, plan.cuts)
+}
