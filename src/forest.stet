@@ -21,6 +21,10 @@ pub data Council {
 
 pub Council is Json
 
+pub fn Council.is_near(self, timber: Int, target: Int) -> Bool {
+  i128((timber - target).abs()) * 100 <= i128(target) * @timber_tolerance_percent
+}
+
 pub data Stand {
   name: Text,
   area: StandArea,

@@ -1,9 +1,12 @@
-// Chooses a decade for each stand.
+// Chooses a decade for each stand, in three searches. The first steadies the timber. The second
+// groups work by road, within the council's tolerance for timber. The third steadies the timber
+// again, on just those roads. So timber never has to be given a price.
 import random
 import ./annealing { improve }
 import ./draft { Draft }
 import ./flow { SteadyFlow }
 import ./forest { Cut, Forest }
+import ./grouping { CheapRoads, FlowOnOpenRoads, Targets }
 import ./plan { Plan, approve, untouched }
 
 // Fails only if the forest breaks a limit before anything is cut.
@@ -12,7 +15,13 @@ pub fn make_plan(forest: Forest, rounds: Size, seed: Int) -> Plan {
 
   var rng = random.new(seed)
   uncut = Draft.new(untouched(forest))
-  approved(forest, improve(uncut, SteadyFlow.new(uncut), rounds, edit rng))
+  steady = Draft.new(approved(forest, improve(uncut, SteadyFlow.new(uncut), rounds, edit rng)))
+
+  targets = Targets.new(steady)
+  cheap_roads = CheapRoads.new(steady, targets)
+  grouped = Draft.new(approved(forest, improve(steady, cheap_roads, rounds, edit rng)))
+
+  approved(forest, improve(grouped, FlowOnOpenRoads.new(grouped, targets), rounds, edit rng))
 }
 
 fn approved(forest: Forest, cuts: [Cut]) -> Plan {

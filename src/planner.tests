@@ -1,5 +1,7 @@
 import ./model { keeps_rules, random_forest }
-import ./samples { row_of, square_of }
+import ./roads { Network }
+import ./roadwork { road_jobs }
+import ./samples { existing_road, proposed_road, row_of, square_of }
 
 fn planned(forest: Forest) -> Plan { make_plan(forest, rounds: 40, seed: 1) }
 
@@ -60,4 +62,43 @@ test "a plan keeps the model's rules, and is refused only if cutting nothing bre
   }
 
   expect keeps_rules(forest, plan.cuts)
+}
+
+fn Plan.road_cost(self) -> Int { road_jobs(self).sum(job => job.cost) }
+
+test "the stands on one road are cut in one decade" {
+  var forest = row_of([100; 16])
+  forest.borders = []
+  forest.network = Network { roads: List.filled(4, existing_road(none)) }
+  for id in 0..16 { forest.stands[id].road = id % 4 }
+
+  plan = planned(forest)
+  expect plan.flow() == [4_000; 4] and road_jobs(plan).size == 4
+}
+
+test "no road is built if the goal can be met without it" {
+  var forest = row_of([100; 12])
+  forest.council.timber_goal = 1_000
+  forest.network = Network { roads: [existing_road(none), proposed_road(0, [])] }
+  for id in 4..12 { forest.stands[id].road = 1 }
+
+  plan = planned(forest)
+  expect plan.flow() == [1_000; 4] and plan.road_cost() == 40
+}
+
+test "grouping never raises the cost of roads, or moves timber past the tolerance" (seed: u32) {
+  var rng = random.new(seed)
+  forest = random_forest(edit rng, 14)
+  uncut = Draft.new(untouched(forest) catch _ { return })
+  rng = random.new(seed)
+  steady = approved(forest, improve(uncut, SteadyFlow.new(uncut), 2, edit rng))
+  plan = make_plan(forest, rounds: 2, seed: seed)
+  expect plan.road_cost() <= steady.road_cost()
+
+  percent = forest.council.timber_tolerance_percent
+  for decade, before in steady.flow() {
+    goal = forest.council.timber_goal else before
+    target = if (before - goal).abs() * 100 <= goal * percent { goal } else { before }
+    expect (plan.timber(decade) - target).abs() * 100 <= target * percent
+  }
 }

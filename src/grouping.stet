@@ -1,0 +1,160 @@
+// The aims that group work by road. Opening a road costs the same for one stand as for many, so the
+// cheapest schedule is one that cuts a road's stands together.
+import ./annealing { Aim }
+import ./draft { Change, Draft, each_decade }
+import ./flow { SteadyFlow }
+import ./forest { Council }
+import ./roads { Road, RoadId }
+import ./units { Decade }
+
+// The timber that each decade has to stay close to while roads are being saved.
+pub type Targets { council: Council, timber: List<Int> }
+
+// A decade that meets the goal has to go on meeting it. Any other stays near what it has now.
+pub fn Targets.new(steady: Draft) -> Targets {
+  council = steady.forest.council
+  timber = steady.timber.map(found => {
+    if council.timber_goal is some(goal) and council.is_near(found, goal) { goal } else { found }
+  })
+
+  Targets { council, timber }
+}
+
+fn Targets.allow(self, draft: Draft, move: [Change]) -> Bool {
+  var is_allowed = true
+  each_decade(move, decade => {
+    if not @council.is_near(draft.timber_after(move, decade), @timber[decade]) {
+      is_allowed = false
+    }
+  })
+
+  is_allowed
+}
+
+// How many stands each road carries timber from.
+type Traffic {
+  routes: List<List<RoadId>>,  // For each stand, from the highway inward.
+  by_decade: List<List<Int>>,  // For each road, and then each decade.
+  in_all: List<Int>,           // For each road.
+}
+
+fn Traffic.new(draft: Draft) -> Traffic {
+  network = draft.forest.network
+  var traffic = Traffic {
+    routes: draft.forest.stands.map(
+      stand => stand.road.map(road => network.route(road).reversed()) else []
+    ),
+    by_decade: List.filled(network.roads.size, List.filled(draft.forest.council.decades, 0)),
+    in_all: List.filled(network.roads.size, 0),
+  }
+
+  for stand, cut in draft.cuts { traffic.record(Change { stand, from: none, to: cut }) }
+  traffic
+}
+
+fn Traffic.record(edit self, change: Change) {
+  for road in @routes[change.stand] {
+    if change.from is some(decade) { @by_decade[road][decade] -= 1 }
+    if change.to is some(decade) { @by_decade[road][decade] += 1 }
+    @in_all[road] += cuts_added(change)
+  }
+}
+
+fn cuts_added(change: Change) -> Int { Int(change.to is not none) - Int(change.from is not none) }
+
+fn cuts_added_in(change: Change, decade: Decade) -> Int {
+  Int(change.to == decade) - Int(change.from == decade)
+}
+
+// Adds up `count` over the changes whose stands use the road. A road is as many steps from the
+// highway on one route as on any other, so only that step has to be looked at.
+fn Traffic.sum_on(
+  self,
+  road: RoadId,
+  step: Size,
+  changes: [Change],
+  count: fn(Change) -> Int,
+) -> Int {
+  changes.sum(change => if @routes[change.stand].get(step) == road { count(change) } else { 0 })
+}
+
+// Spends as little on roads as the timber targets allow.
+pub type CheapRoads { targets: Targets, traffic: Traffic, typical_cost: F64 }
+
+pub fn CheapRoads.new(draft: Draft, targets: Targets) -> CheapRoads {
+  costs = draft.forest.network.roads.map(road => road.build_cost + road.open_cost)
+  typical_cost = F64(costs.sum()) / F64(max(costs.size, 1))
+  CheapRoads { targets, traffic: Traffic.new(draft), typical_cost }
+}
+
+// A road's real cost only falls when its last stand leaves, which gives a search nothing to follow.
+// So it's charged by the square root of its stands, and they drift toward its busier decades.
+fn added_charge(cost: Int, stands: Int, added: Int) -> F64 {
+  F64(cost) * (F64(stands + added).sqrt() - F64(stands).sqrt())
+}
+
+pub CheapRoads is Aim {
+  fn loss(self, draft: Draft, move: [Change]) -> F64? {
+    if not @targets.allow(draft, move) { return none }
+
+    var loss = 0.0
+    for at, change in move {
+      earlier = move[..at]
+      for step, id in @traffic.routes[change.stand] {
+        road = draft.forest.network.roads[id]
+        in_all = @traffic.in_all[id] + @traffic.sum_on(id, step, earlier, cuts_added)
+        loss += added_charge(road.build_cost, in_all, cuts_added(change))
+        each_decade([change], decade => {
+          stands = @traffic.by_decade[id][decade]
+            + @traffic.sum_on(id, step, earlier, other => cuts_added_in(other, decade))
+          loss += added_charge(road.open_cost, stands, cuts_added_in(change, decade))
+        })
+      }
+    }
+
+    loss
+  }
+
+  fn typical_loss(self) -> F64 { @typical_cost / 2.0 }
+
+  fn record(edit self, move: [Change]) {
+    for change in move { @traffic.record(change) }
+  }
+
+  fn rank(self, draft: Draft) -> List<Int> {
+    var cost = 0
+    for id, road in draft.forest.network.roads {
+      if @traffic.in_all[id] > 0 { cost += road.build_cost }
+      cost += road.open_cost * @traffic.by_decade[id].count(stands => stands > 0)
+    }
+
+    [cost]
+  }
+}
+
+// Wins back what timber it can on the roads that are open already.
+pub type FlowOnOpenRoads { flow: SteadyFlow, targets: Targets, traffic: Traffic }
+
+pub fn FlowOnOpenRoads.new(draft: Draft, targets: Targets) -> FlowOnOpenRoads {
+  FlowOnOpenRoads { flow: SteadyFlow.new(draft), targets, traffic: Traffic.new(draft) }
+}
+
+pub FlowOnOpenRoads is Aim {
+  fn loss(self, draft: Draft, move: [Change]) -> F64? {
+    for change in move {
+      decade = change.to else continue
+      road = try draft.forest.stands[change.stand].road
+
+      // If a stand's own road is open, so is the rest of its way out.
+      if @traffic.by_decade[road][decade] == 0 { return none }
+    }
+
+    if @targets.allow(draft, move) { @flow.loss(draft, move) } else { none }
+  }
+
+  fn typical_loss(self) -> F64 { @flow.typical_loss() }
+
+  fn record(edit self, _move: [Change]) {}
+
+  fn rank(self, draft: Draft) -> List<Int> { @flow.rank(draft) }
+}

@@ -1,0 +1,46 @@
+import random
+import ./model { random_cut, random_forest }
+import ./plan { approve, untouched }
+import ./roadwork { road_jobs }
+
+// What the search charges for the whole draft, which a loss is a change in.
+fn whole_charge(draft: Draft) -> F64 {
+  traffic = Traffic.new(draft)
+  var total = 0.0
+  for id, road in draft.forest.network.roads {
+    total += added_charge(road.build_cost, 0, traffic.in_all[id])
+    for stands in traffic.by_decade[id] { total += added_charge(road.open_cost, 0, stands) }
+  }
+
+  total
+}
+
+test "the running costs of roads match costs that are worked out afresh" (seed: u32) {
+  var rng = random.new(seed)
+  forest = random_forest(edit rng, 8)
+  var draft = Draft.new(untouched(forest) catch _ { return })
+  any_timber = Targets {
+    council: Council { ..forest.council, timber_tolerance_percent: 100 },
+    timber: List.filled(forest.council.decades, 1_000_000),
+  }
+
+  var aim = CheapRoads.new(draft, any_timber)
+  for _ in 0..30 {
+    stands = rng.sample(List.filled_by(8, id => Size(id)), rng.between(1, 2))
+    move = stands.map(stand => Change {
+      stand,
+      from: draft.cuts[stand],
+      to: random_cut(edit rng, forest),
+    })
+
+    if not move.all(change => change.from != change.to and draft.allows(change.stand, change.to)) {
+      continue
+    }
+
+    expected = whole_charge(draft) + (aim.loss(draft, move) else panic("any timber is allowed"))
+    if draft.try_move(move) is not none { continue }
+    aim.record(move)
+    expect (whole_charge(draft) - expected).abs() < 0.000_001
+    expect aim.rank(draft) == [road_jobs(approve(forest, draft.cuts)).sum(job => job.cost)]
+  }
+}
