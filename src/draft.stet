@@ -118,8 +118,19 @@ pub type Limit = old_forest | opening
 pub fn Draft.try_move(edit self, move: [Change]) -> Limit? {
   for change in move { @apply(change) }
   broken = try @broken_limit(move)
-  for change in move { @apply(change.undone()) }
+  @undo(move)
   broken
+}
+
+// Returns the limit that's in the way of a move, if any, without making the move.
+pub fn Draft.limit_against(edit self, move: [Change]) -> Limit? {
+  if @try_move(move) is some(broken) { return broken }
+  @undo(move)
+  none
+}
+
+fn Draft.undo(edit self, move: [Change]) {
+  for change in move { @apply(change.undone()) }
 }
 
 fn Draft.apply(edit self, change: Change) {

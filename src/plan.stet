@@ -2,7 +2,7 @@
 // reported until `approve` has turned it into a Plan.
 import ./forest { Cut, Forest }
 import ./openings { Opening, area_of, is_opening, largest_opening }
-import ./roads { StandId }
+import ./roads { RoadId, StandId }
 import ./units { Area, Decade }
 
 pub type Plan { pub readonly forest: Forest, pub readonly cuts: List<Cut> }
@@ -119,4 +119,10 @@ pub fn Plan.stands_cut_in(self, decade: Decade) -> List<StandId> {
 
 pub fn Plan.timber(self, decade: Decade) -> Int {
   @stands_cut_in(decade).sum(id => @forest.stands[id].timber_in(decade))
+}
+
+pub fn Plan.road_to(self, stand: StandId) -> RoadId {
+  require stand < @cuts.size, @cuts[stand] is not none
+
+  @forest.stands[stand].road else panic("a stand that's cut has a road")
 }

@@ -45,8 +45,7 @@ fn stands_by_road(plan: Plan, decade: Decade) -> List<List<StandId>> {
   network = plan.forest.network
   var carried = List.filled(network.roads.size, List<StandId>())
   for stand in plan.stands_cut_in(decade) {
-    start = plan.forest.stands[stand].road else panic("a stand that's cut has a road")
-    for road in network.route(start) { carried[road].push(stand) }
+    for road in network.route(plan.road_to(stand)) { carried[road].push(stand) }
   }
 
   carried

@@ -1,0 +1,217 @@
+// The tables that describe a plan, as text for reading or as CSV.
+import csv
+import unicode { Align }
+import ./draft { Change, Draft, Limit }
+import ./forest { Barrier, Council, Forest }
+import ./openings { largest_opening }
+import ./plan { Breach, Plan }
+import ./roads { StandId }
+import ./roadwork { road_jobs }
+
+pub table Section | title: Str {
+  decades         | "Decades"
+  harvests        | "Harvests"
+  roads           | "Road work"
+  standing        | "Left standing"
+}
+
+data Table { columns: List<(Text, Align)>, rows: List<List<Text>> = [] }
+
+pub fn as_text(plan: Plan) -> Text {
+  var text = limits_text(plan.forest.council)
+  for section in Section.all {
+    text.add("\n{section.title}\n{table_for(plan, section).aligned()}")
+  }
+
+  text
+}
+
+pub fn as_csv(plan: Plan, section: Section) -> Text {
+  table = table_for(plan, section)
+  var writer = csv.Writer.for_people(',', line_ending: :lf)
+  writer.write_row(table.columns.map(column => column.0.replace(" ", "_")))
+  for row in table.rows { writer.write_row(row) }
+  writer.take_text()
+}
+
+fn Table.aligned(self) -> Text {
+  if @rows.is_empty() { return "none\n" }
+  headings = @columns.map(column => column.0)
+  unicode.format_table([headings] + @rows, @columns.map(column => column.1))
+}
+
+fn limits_text(council: Council) -> Text {
+  timber = if council.timber_goal is some(goal) {
+    "{goal} a decade, give or take {council.timber_tolerance_percent}%"
+  } else {
+    "as much as can be kept steady"
+  }
+
+  """
+    Openings: at most {council.max_opening_area} each
+    Old forest: at least {council.min_old_forest_area}
+    Timber goal: {timber}
+
+    """
+}
+
+fn table_for(plan: Plan, section: Section) -> Table {
+  match section {
+    :decades => decades_table(plan)
+    :harvests => harvests_table(plan)
+    :roads => roads_table(plan)
+    :standing => standing_table(plan)
+  }
+}
+
+fn decades_table(plan: Plan) -> Table {
+  var table = Table {
+    columns: [
+      ("decade", :right),
+      ("timber", :right),
+      ("goal", :left),
+      ("open ground", :right),
+      ("largest opening", :right),
+      ("old forest", :right),
+      ("road cost", :right),
+    ],
+  }
+
+  jobs = road_jobs(plan)
+  for decade in 0..plan.forest.council.decades {
+    timber = plan.timber(decade)
+    road_cost = jobs.sum(job => if job.decade == decade { job.cost } else { 0 })
+    table.rows.push([
+      "{decade + 1}",
+      "{timber}",
+      goal_outcome(plan.forest.council, timber),
+      "{plan.open_ground(decade)}",
+      "{largest_opening(plan.forest, plan.cuts, decade).area}",
+      "{plan.old_forest(decade)}",
+      "{road_cost}",
+    ])
+  }
+
+  table
+}
+
+fn goal_outcome(council: Council, timber: Int) -> Text {
+  goal = council.timber_goal else return "none"
+  if council.is_near(timber, goal) { return "met" }
+  if timber < goal { "short by {goal - timber}" } else { "over by {timber - goal}" }
+}
+
+fn harvests_table(plan: Plan) -> Table {
+  var table = Table {
+    columns: [
+      ("decade", :right),
+      ("road", :left),
+      ("stand", :left),
+      ("area", :right),
+      ("age", :right),
+      ("timber", :right),
+    ],
+  }
+
+  forest = plan.forest
+  for decade in 0..forest.council.decades {
+    for id in plan.stands_cut_in(decade).sorted_by(cut => plan.road_to(cut)) {
+      stand = forest.stands[id]
+      table.rows.push([
+        "{decade + 1}",
+        forest.network.roads[plan.road_to(id)].name,
+        stand.name,
+        "{stand.area}",
+        "{stand.age_in(none, decade)}",
+        "{stand.timber_in(decade)}",
+      ])
+    }
+  }
+
+  table
+}
+
+fn roads_table(plan: Plan) -> Table {
+  var table = Table {
+    columns: [
+      ("decade", :right),
+      ("road", :left),
+      ("work", :left),
+      ("cost", :right),
+      ("stands", :right),
+      ("timber", :right),
+    ],
+  }
+
+  for job in road_jobs(plan) {
+    timber = job.stands.sum(id => plan.forest.stands[id].timber_in(job.decade))
+    table.rows.push([
+      "{job.decade + 1}",
+      plan.forest.network.roads[job.road].name,
+      if job.builds_road { "build" } else { "open" },
+      "{job.cost}",
+      "{job.stands.size}",
+      "{timber}",
+    ])
+  }
+
+  table
+}
+
+fn standing_table(plan: Plan) -> Table {
+  var table = Table { columns: [("stand", :left), ("area", :right), ("reason", :left)] }
+  var draft = Draft.new(plan)
+  for id, stand in plan.forest.stands {
+    if plan.cuts[id] is none {
+      table.rows.push([stand.name, "{stand.area}", why_standing(edit draft, id)])
+    }
+  }
+
+  table
+}
+
+// Tries adding the stand to each decade, to see what's in the way. The draft ends as it began.
+fn why_standing(edit draft: Draft, id: StandId) -> Text {
+  council = draft.forest.council
+  if draft.forest.barrier(id) is some(barrier) { return barrier_text(draft.forest, barrier) }
+  if draft.forest.stands[id].area > council.max_opening_area {
+    return "larger than an opening may be"
+  }
+
+  if not council.is_mature(draft.forest.stands[id], council.decades - 1) { return "too young" }
+  if draft.earliest[id] is none { return "no timber" }
+
+  var limits = Set<Limit>()
+  for decade in 0..council.decades {
+    if not draft.allows(id, decade) { continue }
+    limit = draft.limit_against([Change { stand: id, from: none, to: decade }])
+      else return "not needed for a steady flow"
+    limits.add(limit)
+  }
+
+  if not limits.has(:opening) { return "needed as old forest" }
+  if not limits.has(:old_forest) { return "would make too large an opening" }
+  "needed as old forest, or would make too large an opening"
+}
+
+fn barrier_text(forest: Forest, barrier: Barrier) -> Text {
+  match barrier {
+    :protected => "protected"
+    :no_road => "no road"
+    :barred_road(road, crossed) => "new road {forest.network.roads[road].name} would cross protected stand {forest.stands[crossed].name}"
+  }
+}
+
+pub fn breach_text(forest: Forest, breach: Breach) -> Text {
+  council = forest.council
+  match breach {
+    :cut_not_allowed(id) => "stand {forest.stands[id].name} may not be cut"
+    :opening_too_large(decade, opening) => {
+      names = opening.stands.map(id => forest.stands[id].name).join(", ")
+      "decade {decade + 1} has an opening of {opening.area} ({names}), "
+        + "and the limit is {council.max_opening_area}"
+    }
+    :too_little_old_forest(decade, area) =>
+      "decade {decade + 1} has {area} of old forest, and {council.min_old_forest_area} is required"
+  }
+}

@@ -1,0 +1,93 @@
+import ./growth { GrowthPoint, GrowthTable }
+import ./plan { approve, untouched }
+import ./roads { Network }
+import ./samples { existing_road, proposed_road, row_of }
+
+test "the whole report, for a plan that was worked out by hand" {
+  var forest = row_of([200, 70, 140, 60])
+  forest.council.timber_goal = 790
+  forest.network = Network { roads: [existing_road(none), proposed_road(0, [1])] }
+  forest.stands[0].road = 1
+  forest.stands[2].is_protected = true
+
+  expect as_text(approve(forest, [2, 1, none, 2])) == """
+    Openings: at most 20.00 each
+    Old forest: at least 0.00
+    Timber goal: 790 a decade, give or take 2%
+
+    Decades
+    decade  timber  goal          open ground  largest opening  old forest  road cost
+         1       0  short by 790         0.00             0.00       10.00          0
+         2     800  met                 10.00            10.00       20.00         10
+         3    1800  over by 1010        30.00            20.00       10.00        520
+         4       0  short by 790        20.00            10.00       10.00          0
+
+    Harvests
+    decade  road  stand   area  age  timber
+         2  main  s1     10.00   80     800
+         3  main  s3     10.00   80     800
+         3  spur  s0     10.00  220    1000
+
+    Road work
+    decade  road  work   cost  stands  timber
+         2  main  open     10       1     800
+         3  main  open     10       2    1800
+         3  spur  build   510       1    1000
+
+    Left standing
+    stand   area  reason
+    s2     10.00  protected
+
+    """
+}
+
+fn reasons(plan: Plan) -> List<Text> { standing_table(plan).rows.map(row => row[2]) }
+
+test "a stand that could never be cut says why" {
+  var forest = row_of([90, 90, 90, 90, 29, 90])
+  forest.network = Network { roads: [existing_road(none), proposed_road(0, [0])] }
+  forest.stands[0].is_protected = true
+  forest.stands[1].road = 1
+  forest.stands[2].road = none
+  forest.stands[3].area = 21
+  forest.stands[5].growth = Frozen.of(GrowthTable { points: [GrowthPoint { age: 0, stocking: 0 }] })
+
+  expect reasons(untouched(forest)) == [
+    "protected",
+    "new road spur would cross protected stand s0",
+    "no road",
+    "larger than an opening may be",
+    "too young",
+    "no timber",
+  ]
+}
+
+test "a stand that the rest of the plan leaves no room for says why" {
+  var forest = row_of([90, 200, 90])
+  forest.council.decades = 2
+  expect reasons(approve(forest, [0, none, 0])) == ["would make too large an opening"]
+
+  forest.council.decades = 3
+  expect reasons(approve(forest, [0, none, 0])) == ["not needed for a steady flow"]
+
+  forest.council.min_old_forest_area = 10
+  expect reasons(approve(forest, [0, none, 0])) == ["needed as old forest"]
+}
+
+test "one limit may be in the way at first, and the other later" {
+  var forest = row_of([90, 200, 90, 130])
+  forest.council.min_old_forest_area = 10
+  expect reasons(approve(forest, [2, none, 2, none]))[0]
+    == "needed as old forest, or would make too large an opening"
+}
+
+test "a name can't break a CSV, or run as a formula" {
+  var forest = row_of([15, 15])
+  forest.stands[0].name = "Elk Creek, east"
+  forest.stands[1].name = "=1+1"
+  expect csv.rows(as_csv(untouched(forest), :standing), ',') == [
+    ["stand", "area", "reason"],
+    ["Elk Creek, east", "10.00", "too young"],
+    ["'=1+1", "10.00", "too young"],
+  ]
+}
