@@ -1,0 +1,125 @@
+#!/usr/bin/env python3
+"""Plans a large forest with the built program, and audits the printed tables against the input.
+
+Usage: large_forest.py [SIDE [DECADES]], for a square of SIDE by SIDE stands.
+"""
+import collections
+import csv
+import json
+import os
+import random
+import subprocess
+import sys
+
+SIDE = int(sys.argv[1]) if len(sys.argv) > 1 else 70
+DECADES = int(sys.argv[2]) if len(sys.argv) > 2 else 15
+BLOCK = 5  # One road serves a square of this many stands on a side.
+COUNCIL = {
+    "decades": DECADES,
+    "max_opening_area": 48,
+    "regrowth_years": 15,
+    "old_forest_age": 150,
+    "min_old_forest_area": 3 * SIDE * SIDE,
+    "min_harvest_age": 60,
+    "timber_goal": 6000 * SIDE * SIDE // DECADES,
+}
+
+Stand = collections.namedtuple("Stand", "area age growth_table road protected")
+Road = collections.namedtuple("Road", "joins status build_cost open_cost crosses")
+
+
+def make_forest():
+    rng = random.Random(1)
+    stands, roads, borders = {}, {}, []
+    for y in range(SIDE):
+        for x in range(SIDE):
+            road = f"r{y // BLOCK}_{x // BLOCK}"
+            age = 3 if x % 7 == y % 7 == 0 else rng.randint(15, 200)
+            stands[f"s{y}_{x}"] = Stand(rng.randint(5, 25), age, "fir", road, rng.random() < 0.04)
+            if x > 0:
+                borders.append((f"s{y}_{x}", f"s{y}_{x - 1}"))
+            if y > 0:
+                borders.append((f"s{y}_{x}", f"s{y - 1}_{x}"))
+            if road not in roads:
+                joins = f"r{y // BLOCK}_{x // BLOCK - 1}" if x % (7 * BLOCK) else ""
+                status, build_cost = rng.choice([("existing", 0), ("proposed", 50_000)])
+                roads[road] = Road(joins, status, build_cost, rng.randint(3000, 9000), f"s{y}_{x}")
+    return stands, roads, borders
+
+
+def write_csv(name, header, rows):
+    with open(f"forest/{name}.csv", "w", newline="") as file:
+        csv.writer(file).writerows([header, *rows])
+
+
+def write_forest(stands, roads, borders):
+    os.makedirs("forest", exist_ok=True)
+    write_csv("stands", ["stand", *Stand._fields], [(name, *row) for name, row in stands.items()])
+    write_csv("roads", ["road", *Road._fields], [(name, *row) for name, row in roads.items()])
+    write_csv("neighbors", ["stand", "neighbor"], borders)
+    write_csv("growth", ["growth_table", "age", "volume"], [("fir", 150, 750)])
+    with open("forest/council.json", "w") as file:
+        json.dump(COUNCIL, file)
+
+
+def printed(table):
+    command = [os.environ["PROGRAM"], "forest", "--rounds", "200", "--csv", table]
+    return list(csv.DictReader(subprocess.check_output(command, text=True).splitlines()))
+
+
+def opening_areas(stands, neighbors, open_stands):
+    unvisited = set(open_stands)
+    while unvisited:
+        opening = [unvisited.pop()]
+        for name in opening:
+            touching = neighbors[name] & unvisited
+            unvisited -= touching
+            opening.extend(touching)
+        yield sum(stands[name].area for name in opening)
+
+
+def way_out(roads, road):
+    while road:
+        yield road
+        road = roads[road].joins
+
+
+def audit(stands, roads, borders):
+    neighbors = collections.defaultdict(set)
+    for one, other in borders:
+        neighbors[one].add(other)
+        neighbors[other].add(one)
+
+    harvests, decades = printed("harvests"), printed("decades")
+    assert len(decades) == DECADES
+    assert len({row["stand"] for row in harvests}) == len(harvests), "a stand is cut twice"
+
+    ages = {name: stand.age for name, stand in stands.items()}
+    built = {name for name, road in roads.items() if road.status == "existing"}
+    for row in decades:
+        cut = {harvest["stand"] for harvest in harvests if harvest["decade"] == row["decade"]}
+        assert not any(stands[name].protected for name in cut)
+        assert all(ages[name] >= COUNCIL["min_harvest_age"] for name in cut)
+        timber = sum(stands[name].area * 5 * min(ages[name], 150) for name in cut)
+        assert int(row["timber"]) == timber, row
+        assert abs(timber - COUNCIL["timber_goal"]) * 50 <= COUNCIL["timber_goal"], row
+
+        used = {road for name in cut for road in way_out(roads, stands[name].road)}
+        assert not any(stands[roads[road].crosses].protected for road in used - built)
+        building = sum(roads[road].build_cost for road in used - built)
+        assert int(row["road_cost"]) == building + sum(roads[road].open_cost for road in used), row
+        built |= used
+
+        ages.update(dict.fromkeys(cut, 0))
+        open_stands = [name for name in stands if ages[name] < COUNCIL["regrowth_years"]]
+        openings = list(opening_areas(stands, neighbors, open_stands))
+        old = sum(stands[name].area for name in stands if ages[name] >= COUNCIL["old_forest_age"])
+        assert float(row["open_ground"]) == sum(openings), row
+        assert float(row["largest_opening"]) == max(openings) <= COUNCIL["max_opening_area"], row
+        assert float(row["old_forest"]) == old >= COUNCIL["min_old_forest_area"], row
+        ages = {name: 0 if name in cut else age + 10 for name, age in ages.items()}
+
+
+forest = make_forest()
+write_forest(*forest)
+audit(*forest)
