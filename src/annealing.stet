@@ -16,15 +16,19 @@ pub trait Aim {
   // Is called for each move that's made.
   record(edit self, move: [Change])
 
+  // Lets the aim adjust itself to how the search is going.
+  end_round(edit self, draft: Draft)
+
   // Orders whole drafts, with the best lowest.
   rank(self, draft: Draft) -> List<Int>
 }
 
-const tries_per_stand = 2  // In each round.
+// A round tries one move for every few stands, and more than that in a small forest.
+const stands_per_try = 4
 const min_tries = 500
 
 // The last round's temperature, as a share of the first's.
-const final_cooling = 0.002
+const final_cooling = 0.005
 
 // Returns the best schedule that any round ended on, or the draft's own if none was better.
 pub fn improve<A: Aim>(
@@ -38,7 +42,7 @@ pub fn improve<A: Aim>(
 
   for round in 0..rounds {
     temperature = aim.typical_loss() * final_cooling.pow(F64(round + 1) / F64(rounds))
-    for _ in 0..max(draft.available.size * tries_per_stand, min_tries) {
+    for _ in 0..max(draft.available.size / stands_per_try, min_tries) {
       propose(draft, edit rng, edit move)
       if not move.all(
         change => change.from != change.to and draft.allows(change.stand, change.to)
@@ -51,6 +55,7 @@ pub fn improve<A: Aim>(
       if is_wanted and draft.try_move(move) is none { aim.record(move) }
     }
 
+    aim.end_round(draft)
     rank = aim.rank(draft)
     if rank < best_rank { (best, best_rank) = (draft.cuts, rank) }
   }

@@ -6,7 +6,7 @@ import ./draft { Change, Draft, each_decade }
 
 pub type SteadyFlow {
   goal: Int?,
-  typical_yield: F64,
+  pub readonly typical_yield: F64,
 
   // Two decades whose misses are about this close are treated as equally needy. That lets the
   // search trade a little timber in one for much more in the other.
@@ -53,6 +53,8 @@ pub SteadyFlow is Aim {
   fn typical_loss(self) -> F64 { @typical_yield / 4.0 }
 
   fn record(edit self, _move: [Change]) {}
+
+  fn end_round(edit self, _draft: Draft) {}
 
   fn rank(self, draft: Draft) -> List<Int> {
     draft.timber.map(timber => @miss(timber)).sorted_by(miss => -miss)

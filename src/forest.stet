@@ -21,8 +21,13 @@ pub data Council {
 
 pub Council is Json
 
+// How far a decade's timber may be from its target, and still count as meeting it.
+pub fn Council.tolerance(self, target: Int) -> Int {
+  target.mul_div(@timber_tolerance_percent, 100, :down) else panic("a share is at most the whole")
+}
+
 pub fn Council.is_near(self, timber: Int, target: Int) -> Bool {
-  i128((timber - target).abs()) * 100 <= i128(target) * @timber_tolerance_percent
+  (timber - target).abs() <= @tolerance(target)
 }
 
 pub data Stand {

@@ -20,15 +20,22 @@ pub fn Targets.new(steady: Draft) -> Targets {
   Targets { council, timber }
 }
 
-fn Targets.allow(self, draft: Draft, move: [Change]) -> Bool {
-  var is_allowed = true
+// How far the timber is outside the council's tolerance of the decade's target.
+fn Targets.stray(self, decade: Decade, timber: Int) -> Int {
+  max((timber - @timber[decade]).abs() - @council.tolerance(@timber[decade]), 0)
+}
+
+fn Targets.added_stray(self, draft: Draft, move: [Change]) -> Int {
+  var added = 0
   each_decade(move, decade => {
-    if not @council.is_near(draft.timber_after(move, decade), @timber[decade]) {
-      is_allowed = false
-    }
+    added += @stray(decade, draft.timber_after(move, decade)) - @stray(decade, draft.timber[decade])
   })
 
-  is_allowed
+  added
+}
+
+fn Targets.are_met(self, draft: Draft) -> Bool {
+  every decade, timber in draft.timber { @stray(decade, timber) == 0 }
 }
 
 // How many stands each road carries timber from.
@@ -78,26 +85,37 @@ fn Traffic.sum_on(
   changes.sum(change => if @routes[change.stand].get(step) == road { count(change) } else { 0 })
 }
 
-// Spends as little on roads as the timber targets allow.
-pub type CheapRoads { targets: Targets, traffic: Traffic, typical_cost: F64 }
+// Spends as little on roads as the timber targets allow. In a small forest, one stand is more than
+// the whole tolerance, so the search would be stuck if it could never stray from the targets. It
+// may do so at a price, which rises until it comes back. A draft that strays is never ranked best.
+pub type CheapRoads {
+  targets: Targets,
+  traffic: Traffic,
+  typical_cost: F64,
+  typical_yield: F64,
+  may_stray: Bool,
+  stray_price: F64 = 4.0,  // In typical roads, for each typical stand's timber.
+}
 
-pub fn CheapRoads.new(draft: Draft, targets: Targets) -> CheapRoads {
+pub fn CheapRoads.new(draft: Draft, targets: Targets, may_stray: Bool) -> CheapRoads {
+  typical_yield = SteadyFlow.new(draft).typical_yield
   costs = draft.forest.network.roads.map(road => road.build_cost + road.open_cost)
   typical_cost = F64(costs.sum()) / F64(max(costs.size, 1))
-  CheapRoads { targets, traffic: Traffic.new(draft), typical_cost }
+  CheapRoads { targets, traffic: Traffic.new(draft), typical_cost, typical_yield, may_stray }
 }
 
 // A road's real cost only falls when its last stand leaves, which gives a search nothing to follow.
-// So it's charged by the square root of its stands, and they drift toward its busier decades.
+// So it's charged by the fourth root of its stands, and they drift toward its busier decades.
 fn added_charge(cost: Int, stands: Int, added: Int) -> F64 {
-  F64(cost) * (F64(stands + added).sqrt() - F64(stands).sqrt())
+  F64(cost) * (F64(stands + added).sqrt().sqrt() - F64(stands).sqrt().sqrt())
 }
 
 pub CheapRoads is Aim {
   fn loss(self, draft: Draft, move: [Change]) -> F64? {
-    if not @targets.allow(draft, move) { return none }
+    stray = F64(@targets.added_stray(draft, move)) / @typical_yield
+    if stray > 0.0 and not @may_stray { return none }
 
-    var loss = 0.0
+    var loss = stray * @stray_price * @typical_cost
     for at, change in move {
       earlier = move[..at]
       for step, id in @traffic.routes[change.stand] {
@@ -115,10 +133,16 @@ pub CheapRoads is Aim {
     loss
   }
 
-  fn typical_loss(self) -> F64 { @typical_cost / 2.0 }
+  fn typical_loss(self) -> F64 { @typical_cost / 6.0 }
 
   fn record(edit self, move: [Change]) {
     for change in move { @traffic.record(change) }
+  }
+
+  fn end_round(edit self, draft: Draft) {
+    // The price rises slowly, since a steep rise freezes the search wherever it happens to be.
+    factor = if @targets.are_met(draft) { 0.9 } else { 1.005 }
+    @stray_price = (@stray_price * factor).clamp(1.0, 1_000.0)
   }
 
   fn rank(self, draft: Draft) -> List<Int> {
@@ -128,7 +152,7 @@ pub CheapRoads is Aim {
       cost += road.open_cost * @traffic.by_decade[id].count(stands => stands > 0)
     }
 
-    [cost]
+    [Int(not @targets.are_met(draft)), cost]
   }
 }
 
@@ -149,12 +173,14 @@ pub FlowOnOpenRoads is Aim {
       if @traffic.by_decade[road][decade] == 0 { return none }
     }
 
-    if @targets.allow(draft, move) { @flow.loss(draft, move) } else { none }
+    if @targets.added_stray(draft, move) == 0 { @flow.loss(draft, move) } else { none }
   }
 
   fn typical_loss(self) -> F64 { @flow.typical_loss() }
 
   fn record(edit self, _move: [Change]) {}
+
+  fn end_round(edit self, _draft: Draft) {}
 
   fn rank(self, draft: Draft) -> List<Int> { @flow.rank(draft) }
 }

@@ -24,7 +24,7 @@ test "the running costs of roads match costs that are worked out afresh" (seed: 
     timber: List.filled(forest.council.decades, 1_000_000),
   }
 
-  var aim = CheapRoads.new(draft, any_timber)
+  var aim = CheapRoads.new(draft, any_timber, may_stray: false)
   for _ in 0..30 {
     stands = rng.sample(List.filled_by(8, id => Size(id)), rng.between(1, 2))
     move = stands.map(stand => Change {
@@ -41,6 +41,6 @@ test "the running costs of roads match costs that are worked out afresh" (seed: 
     if draft.try_move(move) is not none { continue }
     aim.record(move)
     expect (whole_charge(draft) - expected).abs() < 0.000_001
-    expect aim.rank(draft) == [road_jobs(approve(forest, draft.cuts)).sum(job => job.cost)]
+    expect aim.rank(draft) == [0, road_jobs(approve(forest, draft.cuts)).sum(job => job.cost)]
   }
 }

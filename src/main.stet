@@ -14,9 +14,9 @@ type Rounds = Int where 1 <= it <= 1_000_000_000
 // council.json, stands.csv, neighbors.csv, growth.csv and roads.csv.
 data Options {
   folder: cli.File,
-  csv: Section?,          // print just this table, as CSV
-  rounds: Rounds = 1000,  // search for longer or shorter
-  seed: Int = 1,          // another seed gives another plan
+  csv: Section?,            // print just this table, as CSV
+  rounds: Rounds = 10_000,  // search for longer or shorter
+  seed: Int = 1,            // another seed gives another plan
 }
 
 Options is cli.Cli { folder as "FOLDER", csv as "--csv" }

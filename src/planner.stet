@@ -1,6 +1,6 @@
-// Chooses a decade for each stand, in three searches. The first steadies the timber. The second
+// Chooses a decade for each stand, in three stages. The first steadies the timber. The second
 // groups work by road, within the council's tolerance for timber. The third steadies the timber
-// again, on just those roads. So timber never has to be given a price.
+// again, on just those roads. So the council never has to put a price on timber.
 import random
 import ./annealing { improve }
 import ./draft { Draft }
@@ -18,8 +18,14 @@ pub fn make_plan(forest: Forest, rounds: Size, seed: Int) -> Plan {
   steady = Draft.new(approved(forest, improve(uncut, SteadyFlow.new(uncut), rounds, edit rng)))
 
   targets = Targets.new(steady)
-  cheap_roads = CheapRoads.new(steady, targets)
-  grouped = Draft.new(approved(forest, improve(steady, cheap_roads, rounds, edit rng)))
+  var grouped = steady
+
+  // Straying from the targets usually saves the most, but a tight forest may never get back to
+  // them.
+  for may_stray in [true, false] {
+    cheap_roads = CheapRoads.new(grouped, targets, may_stray)
+    grouped = Draft.new(approved(forest, improve(grouped, cheap_roads, rounds, edit rng)))
+  }
 
   approved(forest, improve(grouped, FlowOnOpenRoads.new(grouped, targets), rounds, edit rng))
 }

@@ -63,7 +63,7 @@ def write_forest(stands, roads, borders):
 
 
 def printed(table):
-    command = [os.environ["PROGRAM"], "forest", "--rounds", "200", "--csv", table]
+    command = [os.environ["PROGRAM"], "forest", "--rounds", "1000", "--csv", table]
     return list(csv.DictReader(subprocess.check_output(command, text=True).splitlines()))
 
 

@@ -8,6 +8,9 @@ example=$(dirname "$0")/../example
 "$PROGRAM" "$example" --csv decades > decades.csv
 test "$(grep -c ',met,' decades.csv)" = 10
 
+# A plan that ignores roads spends about 400,000 on them.
+test "$(awk -F, 'NR > 1 { cost += $7 } END { print cost }' decades.csv)" -lt 280000
+
 "$PROGRAM" "$example" > plan
 grep -q '^A8 .* new road Lookout would cross protected stand A7$' plan
 
