@@ -33,6 +33,7 @@ pub type Draft {
   // The totals for each decade.
   pub readonly timber: List<Int>,
   old_forest: List<Area>,
+  open_ground: List<Area>,
 
   // The timber that each stand would give in each decade, with a row for each stand.
   yields: List<Int>,
@@ -66,6 +67,7 @@ pub fn Draft.new(plan: Plan) -> Draft {
     available,
     timber: List.filled_by(decades, decade => plan.timber(decade)),
     old_forest: List.filled_by(decades, decade => plan.old_forest(decade)),
+    open_ground: List.filled_by(decades, decade => plan.open_ground(decade)),
     yields,
     neighbors,
     is_in_opening: List.filled(forest.stands.size, false),
@@ -145,6 +147,8 @@ fn Draft.apply(edit self, change: Change) {
   for decade in 0..council.decades {
     if council.is_old(stand, change.from, decade) { @old_forest[decade] -= stand.area }
     if council.is_old(stand, change.to, decade) { @old_forest[decade] += stand.area }
+    if council.is_open(stand, change.from, decade) { @open_ground[decade] -= stand.area }
+    if council.is_open(stand, change.to, decade) { @open_ground[decade] += stand.area }
   }
 }
 
@@ -170,6 +174,10 @@ fn Draft.is_open(self, stand: StandId, decade: Decade) -> Bool {
 // Spreads out from an open stand, and stops as soon as it has found too much open ground.
 fn Draft.opening_fits(edit self, start: StandId, decade: Decade) -> Bool {
   limit = @forest.council.max_opening_area
+
+  // Without this, a limit that's too high to matter would have each move cross the whole forest.
+  if @open_ground[decade] <= limit { return true }
+
   var area: Area = @forest.stands[start].area, next = 0
   @opening.push(start)
   @is_in_opening[start] = true

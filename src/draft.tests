@@ -57,6 +57,7 @@ test "a draft, the final check and the model agree on every move" (seed: u32) {
   for decade in 0..forest.council.decades {
     ground = ground_in(forest, end.cuts, decade)
     expect end.open_ground(decade) == ground.open and end.old_forest(decade) == ground.old_forest
+    expect draft.open_ground[decade] == ground.open
     expect largest_opening(forest, end.cuts, decade).area == ground.largest_opening
     expect draft.timber[decade] == end.timber(decade)
       and draft.old_forest[decade] == ground.old_forest
