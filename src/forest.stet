@@ -95,6 +95,13 @@ pub proof fn holds_in_every_year(council: Council, stand: Stand, cut_year: Int, 
   }
 }
 
+// The same holds for a stand that's never cut.
+pub proof fn holds_for_uncut_stands(council: Council, stand: Stand, year: Int) {
+  require 0 <= year < 1_000
+  claim if stand.age + year < council.regrowth_years { council.is_open(stand, none, year / 10) }
+  claim if council.is_old(stand, none, year / 10) { stand.age + year >= council.old_forest_age }
+}
+
 // Why a stand can't be cut in any decade.
 pub type Barrier = protected | no_road | barred_road(road: RoadId, crossed: StandId)
 

@@ -95,6 +95,11 @@ pub fn Plan.old_forest(self, decade: Decade) -> Area {
 }
 
 pub fn Plan.open_ground(self, decade: Decade) -> Area {
+  claim result.units == range_list(0, @cuts.size).sum(id => {
+    stand = @forest.stands[id]
+    if @forest.council.is_open(stand, @cuts[id], decade) { stand.area.units } else { 0 }
+  })
+
   var total: Area = 0
   for id, stand in @forest.stands {
     if @forest.council.is_open(stand, @cuts[id], decade) { total += stand.area }
