@@ -102,3 +102,29 @@ test "grouping never raises the cost of roads, or moves timber past the toleranc
     expect (plan.timber(decade) - target).abs() * 100 <= target * percent
   }
 }
+
+// The most that the leanest decade can have, found by trying every way to finish the schedule.
+fn best_leanest_decade(forest: Forest, cuts: [Cut]) -> Int {
+  if cuts.size == forest.stands.size {
+    return approve(forest, cuts).flow().sorted()[0] catch _ { -1 }
+  }
+
+  var best = best_leanest_decade(forest, cuts + [none])
+  for decade in 0..forest.council.decades {
+    best = max(best, best_leanest_decade(forest, cuts + [decade]))
+  }
+
+  best
+}
+
+test "in a tiny forest, no schedule does better for the leanest decade" {
+  var rng = random.new(each(0..30))
+  var forest = random_forest(edit rng, 6)
+  forest.council.decades = 2
+  forest.council.timber_goal = none
+  forest.council.timber_tolerance_percent = 0
+
+  // This is far below the command's default, but a few dozen rounds can end in a local best.
+  leanest = make_plan(forest, rounds: 300, seed: 1).flow().sorted()[0] catch _ { -1 }
+  expect leanest == best_leanest_decade(forest, [])
+}
