@@ -102,7 +102,6 @@ fn totals_by_label(labels: [Size], areas: [Int]) -> List<Int> {
 
   var totals = List.filled(labels.size, 0)
   for id, own_label in labels {
-    invariant totals.size == labels.size
     invariant every label, total in totals { total == label_total(labels, areas, label, id) }
 
     totals[own_label] += areas[id]

@@ -39,7 +39,6 @@ pub fn Network.route(self, start: RoadId) -> List<RoadId> {
 
   var route = List<RoadId>(), current = start
   loop {
-    invariant current < @roads.size
     invariant every road: RoadId {
       @leads_over(start, road) == (route.has(road) or @leads_over(current, road))
     }
