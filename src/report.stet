@@ -185,7 +185,7 @@ fn why_standing(edit draft: Draft, id: StandId) -> Text {
   for decade in 0..council.decades {
     if not draft.allows(id, decade) { continue }
     limit = draft.limit_against([Change { stand: id, from: none, to: decade }])
-      else return "not needed for a steady flow"
+      else return "allowed, but not chosen"
     limits.add(limit)
   }
 

@@ -68,7 +68,7 @@ test "a stand that the rest of the plan leaves no room for says why" {
   expect reasons(approve(forest, [0, none, 0])) == ["would make too large an opening"]
 
   forest.council.decades = 3
-  expect reasons(approve(forest, [0, none, 0])) == ["not needed for a steady flow"]
+  expect reasons(approve(forest, [0, none, 0])) == ["allowed, but not chosen"]
 
   forest.council.min_old_forest_area = 10
   expect reasons(approve(forest, [0, none, 0])) == ["needed as old forest"]
