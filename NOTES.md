@@ -12,3 +12,16 @@
 4. The old forest that the council requires stands in every decade, even if the timber goal is missed.
 5. A stand is cut at most once, only when it's old enough, and only if a road reaches it.
 6. The timber, open ground and old forest that are reported are those of the schedule that's reported.
+
+## Other rules
+- Timber, harvest age and old forest go by a stand's age at the start of the decade. A stand isn't old forest in the decade of its cut, and can grow old again later.
+- A stand that's younger than `regrowth_years` today is open ground. Protected stands count as open ground and as old forest like any other.
+- Volume follows straight lines from bare ground through a growth table's points, and stays level after the last. A stand's timber is rounded to a whole unit, and a stand with none isn't cut.
+- Stands are cut whole. One that's larger than the opening limit is never cut, so the department has to divide it.
+- The decade that's furthest from the goal is helped first. Going over is as much a miss as falling short, so a goal of under half a stand's timber cuts nothing. A decade that can't be helped doesn't hold the others back.
+- Saving road work never takes a decade that met the goal outside the tolerance. Any other decade may move by the tolerance from what it would have had.
+- An existing road may be used even where it crosses a protected stand. A proposed road that crosses one is never built, even in part, and nothing on or beyond it is cut.
+- A proposed road is built in the first decade that needs it. Roads take up no area, and don't separate openings.
+- The limits cover the plan's own decades, and nothing is held back for the time after them, apart from the old forest.
+- Names have to match exactly, apart from spaces around them. An unknown name or setting is refused. Extra CSV columns are ignored.
+- In CSV output, a name that a spreadsheet would run as a formula gets a `'` before it.
