@@ -16,7 +16,7 @@
 ## Other rules
 - Timber, harvest age and old forest go by a stand's age at the start of the decade. A stand isn't old forest in the decade of its cut, and can grow old again later.
 - A stand that's younger than `regrowth_years` today is open ground. Protected stands count as open ground and as old forest like any other.
-- Volume follows straight lines from bare ground through a growth table's points, and stays level after the last. A stand's timber is rounded to a whole unit, and a stand with none isn't cut.
+- Volume follows straight lines from bare ground through a growth table's points, and stays level after the last. A stand's timber is rounded once, to the nearest whole unit with a half going up, and a stand with none isn't cut.
 - Stands are cut whole. One that's larger than the opening limit is never cut, so the department has to divide it.
 - The decade that's furthest from the goal is helped first. Going over is as much a miss as falling short, so a goal of under half a stand's timber cuts nothing. A decade that can't be helped doesn't hold the others back.
 - Saving road work never takes a decade that met the goal outside the tolerance. Any other decade may move by the tolerance from what it would have had.
