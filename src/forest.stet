@@ -27,6 +27,10 @@ pub fn Council.tolerance(self, target: Int) -> Int {
 }
 
 pub fn Council.is_near(self, timber: Int, target: Int) -> Bool {
+  claim if target >= 0 {
+    result == ((timber - target).abs() * 100 <= target * @timber_tolerance_percent)
+  }
+
   (timber - target).abs() <= @tolerance(target)
 }
 

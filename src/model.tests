@@ -1,10 +1,11 @@
 // Random small forests, and a slow model of the rules. The model is written from the spec's words,
-// a year at a time, and calls none of the program's logic.
+// a year at a time, and calls none of the program's logic. Only `random_plan` needs `approve`.
 import random
 import ./forest { Council, Cut, Forest, Stand }
 import ./growth { GrowthPoint, GrowthTable }
+import ./plan { Plan, approve }
 import ./roads { Network, Road, RoadId, StandId }
-import ./units { Area }
+import ./units { Area, Stocking }
 
 pub fn random_forest(edit rng: random.Rng, size: Size) -> Forest {
   var roads = List<Road>(), stands = List<Stand>(), borders = List<(StandId, StandId)>()
@@ -45,6 +46,30 @@ pub fn random_forest(edit rng: random.Rng, size: Size) -> Forest {
   }
 
   Forest { council, stands, borders, network: Network { roads } }
+}
+
+// A random forest with less tidy numbers. Its areas have hundredths, and its stands share a few
+// growth tables, which may fall as well as rise.
+pub fn uneven_forest(edit rng: random.Rng, size: Size) -> Forest {
+  var forest = random_forest(edit rng, size)
+  tables = List.filled_by(3, _ => Frozen.of(random_table(edit rng)))
+  for id in 0..size {
+    forest.stands[id].area += Area.units(rng.below(100))
+    forest.stands[id].growth = tables[rng.below(tables.size)]
+  }
+
+  forest
+}
+
+fn random_table(edit rng: random.Rng) -> GrowthTable {
+  var points = List<GrowthPoint>(), age = rng.below(40)
+  for _ in 0..rng.between(1, 5) {
+    stocking = Stocking.units(if rng.chance(0.3) { 0 } else { rng.below(60_000) })
+    points.push(GrowthPoint { age, stocking })
+    age += rng.between(1, 70)
+  }
+
+  GrowthTable { points }
 }
 
 fn random_road(edit rng: random.Rng, id: RoadId, stand_count: Size) -> Road {
@@ -99,6 +124,19 @@ pub fn ground_in(forest: Forest, cuts: [Cut], decade: Int) -> Ground {
   ground
 }
 
+// The timber from cutting the stand in the decade.
+pub fn timber_of(stand: Stand, decade: Int) -> Int {
+  age = stand.age + 10 * decade
+  points = stand.growth.points
+  before = points.last_where(point => point.age <= age) else GrowthPoint { age: 0, stocking: 0 }
+  after = points.first_where(point => point.age > age) else GrowthPoint { ..before, age: age + 1 }
+
+  span = after.age - before.age
+  gain = (after.stocking.units - before.stocking.units) * (age - before.age)
+  exact = stand.area.units * (before.stocking.units * span + gain)
+  (exact + span * 5_000) / (span * 10_000)
+}
+
 // The roads that a stand's timber goes out on.
 pub fn way_out(forest: Forest, from: RoadId?) -> List<RoadId> {
   road = from else return []
@@ -132,4 +170,16 @@ pub fn keeps_rules(forest: Forest, cuts: [Cut]) -> Bool {
 
 pub fn random_cut(edit rng: random.Rng, forest: Forest) -> Cut {
   if rng.chance(0.25) { none } else { rng.below(forest.council.decades) }
+}
+
+// An uneven forest with random cuts that keep the model's rules.
+pub fn random_plan(edit rng: random.Rng, size: Size) -> Plan {
+  var cuts: List<Cut> = List.filled(size, none), forest = uneven_forest(edit rng, size)
+  while not keeps_rules(forest, cuts) { forest = uneven_forest(edit rng, size) }
+  for id in 0..size {
+    cuts[id] = random_cut(edit rng, forest)
+    if not keeps_rules(forest, cuts) { cuts[id] = none }
+  }
+
+  approve(forest, cuts)
 }

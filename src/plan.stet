@@ -109,6 +109,7 @@ pub fn Plan.open_ground(self, decade: Decade) -> Area {
 }
 
 pub fn Plan.stands_cut_in(self, decade: Decade) -> List<StandId> {
+  claim result == range_list(0, @cuts.size).filter(id => @cuts[id] == decade)
   claim every id, cut in @cuts { result.has(id) == (cut == decade) }
 
   // No crew is ever sent to a protected stand.
@@ -123,6 +124,12 @@ pub fn Plan.stands_cut_in(self, decade: Decade) -> List<StandId> {
 }
 
 pub fn Plan.timber(self, decade: Decade) -> Int {
+  // Each stand that's cut in the decade is counted once, at its age when the decade starts.
+  claim result == range_list(0, @cuts.size).sum(id => {
+    stand = @forest.stands[id]
+    if @cuts[id] == decade { stand.growth.timber(stand.area, stand.age + 10 * decade) } else { 0 }
+  })
+
   @stands_cut_in(decade).sum(id => @forest.stands[id].timber_in(decade))
 }
 

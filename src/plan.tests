@@ -1,3 +1,5 @@
+import random
+import ./model { random_plan, timber_of }
 import ./roads { Network }
 import ./samples { existing_road, proposed_road, row_of }
 
@@ -45,4 +47,17 @@ test "each decade's figures follow from the cuts" {
   expect List.filled_by(4, decade => plan.timber(decade)) == [0, 800, 1000, 0]
   expect List.filled_by(4, decade => plan.open_ground(decade)) == [10, 10, 20, 10]
   expect List.filled_by(4, decade => plan.old_forest(decade)) == [10, 20, 10, 10]
+}
+
+test "each decade's timber is the model's" (seed: u32) {
+  var rng = random.new(seed)
+  plan = random_plan(edit rng, 8)
+  var expected = List.filled(plan.forest.council.decades, 0)
+  for id, cut in plan.cuts {
+    if cut is some(decade) {
+      expected[decade] += timber_of(plan.forest.stands[id], decade)
+    }
+  }
+
+  expect List.filled_by(expected.size, decade => plan.timber(decade)) == expected
 }
