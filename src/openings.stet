@@ -1,5 +1,4 @@
 // Finds the openings in a decade: touching stands that haven't regrown count as one.
-import graph
 import ./forest { Cut, Forest }
 import ./roads { StandId }
 import ./units { Area, Decade }
@@ -29,128 +28,161 @@ pub spec fn area_of(forest: Forest, group: [StandId]) -> Int {
 // If nothing is open, the result has no stands and no area.
 pub fn largest_opening(forest: Forest, cuts: [Cut], decade: Decade) -> Opening {
   require cuts.size == forest.stands.size
+
+  // It's a real opening, its area is right, and none is larger.
+  claim is_opening(forest, cuts, decade, result.stands)
+  claim result.area.units == area_of(forest, result.stands)
   claim every group: List<StandId> {
     if is_opening(forest, cuts, decade, group) { area_of(forest, group) <= result.area.units }
   }
 
-  open_areas = List.filled_by(cuts.size, id => open_area(forest, id, cuts[id], decade))
-  labels = label_openings(forest.borders, open_areas)
-  totals = totals_by_label(labels, open_areas)
-  prove every group: List<StandId> {
-    if is_opening(forest, cuts, decade, group) and group.size > 0 {
-      area_of(forest, group) <= totals[labels[group[0]]]
+  is_open =
+    List.filled_by(cuts.size, id => forest.council.is_open(forest.stands[id], cuts[id], decade))
+  neighbors = open_neighbors(forest, is_open)
+  var largest = Opening { stands: [], area: 0 }, is_found = List.filled(cuts.size, false)
+  for start in 0..cuts.size {
+    invariant is_found.size == cuts.size and splits_no_opening(neighbors, is_found)
+    invariant every id in 0..start { is_found[id] or not is_open[id] }
+    invariant is_opening(forest, cuts, decade, largest.stands)
+    invariant largest.area.units == area_of(forest, largest.stands) and largest.area >= 0
+    invariant every group: List<StandId> {
+      if is_opening(forest, cuts, decade, group) and group.size > 0 and is_found[group[0]] {
+        area_of(forest, group) <= largest.area.units
+      }
     }
-  } by {
-    fits_in_its_label(forest, cuts, decade, group, labels, open_areas)
-  }
 
-  largest = totals.find_max_by(total => total) else return Opening { stands: [], area: 0 }
-  var stands = List<StandId>()
-  for id, label in labels {
-    if label == largest and open_areas[id] > 0 { stands.push(id) }
-  }
-
-  Opening { stands, area: Area.units(totals[largest]) }
-}
-
-// The stand's area in hundredths if it's open, and otherwise 0.
-fn open_area(forest: Forest, id: StandId, cut: Cut, decade: Decade) -> Int {
-  require id < forest.stands.size
-
-  stand = forest.stands[id]
-  if forest.council.is_open(stand, cut, decade) { stand.area.units } else { 0 }
-}
-
-fn joins_open_neighbors(borders: [(StandId, StandId)], open_areas: [Int], labels: [Size]) -> Bool {
-  labels.size == open_areas.size
-    and (labels.all(label => label < labels.size))
-    and every _, (one, other) in borders {
-      one < labels.size
-        and other < labels.size
-        and (open_areas[one] == 0 or open_areas[other] == 0 or labels[one] == labels[other])
+    if is_found[start] or not is_open[start] { continue }
+    spec found_before = is_found
+    stands = spread_from(start, neighbors, edit is_found)
+    prove is_opening(forest, cuts, decade, stands)
+    prove every group: List<StandId> {
+      if is_opening(forest, cuts, decade, group) and group.size > 0 and stands.has(group[0]) {
+        area_of(forest, group) <= area_of(forest, stands)
+      }
+    } by {
+      prove is_connected(neighbors, group)
+      on_one_side(neighbors, found_before, group)
+      on_one_side(neighbors, is_found, group)
+      part_is_no_larger(forest, group, stands)
     }
-}
 
-// Gives each stand a number that it shares with the rest of its opening.
-fn label_openings(borders: [(StandId, StandId)], open_areas: [Int]) -> List<Size> {
-  claim joins_open_neighbors(borders, open_areas, result)
-
-  var open_borders = List<(Int, Int)>()
-  for (one, other) in borders {
-    if open_areas[one] > 0 and open_areas[other] > 0 { open_borders.push((one, other)) }
+    area = stands.sum(id => forest.stands[id].area)
+    if area > largest.area { largest = Opening { stands, area } }
   }
 
-  open_ground = graph.Graph.from_edges(open_areas.size, open_borders)
-    else panic("borders join the forest's stands")
-  labels = open_ground.connected_components().labels.map(label => Size(label))
-
-  // The library's components aren't proved, so what the claims need of them is tested here.
-  if not joins_open_neighbors(borders, open_areas, labels) { panic("an opening was split in two") }
-  labels
+  largest
 }
 
-spec fn label_total(labels: [Size], areas: [Int], label: Int, count: Int) -> Int {
-  require count <= labels.size, count <= areas.size
-
-  range_list(0, count).sum(id => if labels[id] == label { areas[id] } else { 0 })
-}
-
-fn totals_by_label(labels: [Size], areas: [Int]) -> List<Int> {
-  require labels.size == areas.size
-  claim result.size == labels.size
-  claim every label, total in result { total == label_total(labels, areas, label, labels.size) }
-
-  var totals = List.filled(labels.size, 0)
-  for id, own_label in labels {
-    invariant every label, total in totals { total == label_total(labels, areas, label, id) }
-
-    totals[own_label] += areas[id]
+// For each open stand, the open stands that it touches.
+fn open_neighbors(forest: Forest, is_open: [Bool]) -> List<List<StandId>> {
+  require is_open.size == forest.stands.size
+  claim result.size == is_open.size
+  claim every one, listed in result {
+    every other: StandId {
+      listed.has(other) == (touches(forest, one, other) and is_open[one] and is_open[other])
+    }
   }
 
-  totals
+  var neighbors = List.filled(is_open.size, List<StandId>())
+  for at, (one, other) in forest.borders {
+    invariant neighbors.size == is_open.size
+    invariant every a, listed in neighbors {
+      every b: StandId {
+        listed.has(b)
+          == ((forest.borders[..at].has((a, b)) or forest.borders[..at].has((b, a)))
+            and is_open[a]
+            and is_open[b])
+      }
+    }
+
+    if is_open[one] and is_open[other] {
+      neighbors[one].push(other)
+      neighbors[other].push(one)
+    }
+  }
+
+  neighbors
 }
 
-// An opening's stands all have one label, so its area is part of that label's total.
-proof fn fits_in_its_label(
-  forest: Forest,
-  cuts: [Cut],
-  decade: Decade,
-  group: [StandId],
-  labels: [Size],
-  areas: [Int],
-) {
-  require is_opening(forest, cuts, decade, group), group.size > 0, areas.size == cuts.size
-  require every id, area in areas { area == open_area(forest, id, cuts[id], decade) }
-  require joins_open_neighbors(forest.borders, areas, labels)
-  claim area_of(forest, group) <= label_total(labels, areas, labels[group[0]], labels.size)
-
-  prove every at in 0..group.size { labels[group[at]] == labels[group[0]] }
-
-  part_of_total(group, labels, areas, labels[group[0]])
-  prove area_of(forest, group) == group.sum(id => areas[id])
+// Whether each stand is a neighbor of one that's listed before it.
+spec fn is_connected(neighbors: [List<StandId>], group: [StandId]) -> Bool {
+  (every id in group { id < neighbors.size }) and every at in 1..group.size {
+    any earlier in 0..at { neighbors[group[earlier]].has(group[at]) }
+  }
 }
 
-proof fn part_of_total(group: [StandId], labels: [Size], areas: [Int], label: Int) {
-  require labels.size == areas.size, every area in areas { area >= 0 }
-  require every id in group { id < labels.size and labels[id] == label }
-  require every at, id in group {
+spec fn are_different(group: [StandId]) -> Bool {
+  every at, id in group {
     every earlier in 0..at { group[earlier] != id }
   }
+}
 
-  decreases group.size
-  claim group.sum(id => areas[id]) <= label_total(labels, areas, label, labels.size)
+// Whether each opening has been found whole, or not at all.
+spec fn splits_no_opening(neighbors: [List<StandId>], is_found: [Bool]) -> Bool {
+  neighbors.size == is_found.size and every one, listed in neighbors {
+    every other in listed { other < is_found.size and is_found[one] == is_found[other] }
+  }
+}
 
-  // Take the last stand out of the group, and its area out of the total.
-  if group.last() is some(last) {
-    rest = group[..group.size - 1]
-    cleared = areas.with_item_at(last, 0)
-    part_of_total(rest, labels, cleared, label)
-    sum_same(rest, id => areas[id], id => cleared[id])
-    sum_differs_at(
-      range_list(0, labels.size),
-      last,
-      id => if labels[id] == label { areas[id] } else { 0 },
-      id => if labels[id] == label { cleared[id] } else { 0 },
-    )
+// Returns the whole opening that `start` is in, and marks its stands as found.
+fn spread_from(start: StandId, neighbors: [List<StandId>], edit is_found: [Bool]) -> List<StandId> {
+  proved require splits_no_opening(neighbors, is_found), start < is_found.size, not is_found[start]
+  proved require every one, listed in neighbors {
+    every other in listed { neighbors[other].has(one) }
+  }
+
+  claim result.size > 0 and result[0] == start
+  claim is_connected(neighbors, result) and are_different(result)
+  claim every id, found in is_found { found == ((old is_found)[id] or result.has(id)) }
+  claim every id in result { not (old is_found)[id] }
+  claim splits_no_opening(neighbors, is_found)
+
+  var stands: List<StandId> = [start], next = 0
+  is_found[start] = true
+  while next < stands.size {
+    invariant 0 <= next <= stands.size and stands.size > 0 and stands[0] == start
+    invariant is_connected(neighbors, stands) and are_different(stands)
+    invariant every id, found in is_found { found == ((old is_found)[id] or stands.has(id)) }
+    invariant every id in stands { not (old is_found)[id] }
+    invariant every done in 0..next {
+      every other in neighbors[stands[done]] { is_found[other] }
+    }
+
+    current = stands[next]
+    for at, neighbor in neighbors[current] {
+      invariant next < stands.size and stands[0] == start and stands[next] == current
+      invariant is_connected(neighbors, stands) and are_different(stands)
+      invariant every id, found in is_found { found == ((old is_found)[id] or stands.has(id)) }
+      invariant every id in stands { not (old is_found)[id] }
+      invariant every done in 0..next {
+        every other in neighbors[stands[done]] { is_found[other] }
+      }
+
+      invariant every done in 0..at { is_found[neighbors[current][done]] }
+
+      if is_found[neighbor] { continue }
+      stands.push(neighbor)
+      is_found[neighbor] = true
+    }
+
+    next += 1
+  }
+
+  stands
+}
+
+proof fn on_one_side(neighbors: [List<StandId>], is_found: [Bool], group: [StandId]) {
+  require splits_no_opening(neighbors, is_found), is_connected(neighbors, group)
+  claim every at in 0..group.size { is_found[group[at]] == is_found[group[0]] }
+}
+
+proof fn part_is_no_larger(forest: Forest, part: [StandId], whole: [StandId]) {
+  require are_different(part), every id in part { whole.has(id) }
+  decreases part.size
+  claim area_of(forest, part) <= area_of(forest, whole)
+
+  // Take the last stand out of both.
+  if part.last() is some(last) and whole.find(last) is some(at) {
+    part_is_no_larger(forest, part[..part.size - 1], whole.without(at))
   }
 }

@@ -28,3 +28,12 @@ test "a ring, or a border that's listed twice, counts each stand once" {
   forest.borders.extend([(2, 0), (1, 0)])
   expect largest_opening(forest, [0, 0, 0], 0).area == 30
 }
+
+test "the largest opening is the one with the most area, and the first if two are level" {
+  var forest = row_of([90, 90, 90, 90])
+  forest.stands[3].area = 20
+  expect largest_opening(forest, [0, 0, none, 0], 0) == Opening { stands: [0, 1], area: 20 }
+
+  forest.stands[3].area = 20.01
+  expect largest_opening(forest, [0, 0, none, 0], 0) == Opening { stands: [3], area: 20.01 }
+}

@@ -207,7 +207,7 @@ pub fn breach_text(forest: Forest, breach: Breach) -> Text {
   match breach {
     :cut_not_allowed(id) => "stand {forest.stands[id].name} may not be cut"
     :opening_too_large(decade, opening) => {
-      names = opening.stands.map(id => forest.stands[id].name).join(", ")
+      names = opening.stands.sorted().map(id => forest.stands[id].name).join(", ")
       "decade {decade + 1} has an opening of {opening.area} ({names}), "
         + "and the limit is {council.max_opening_area}"
     }

@@ -91,3 +91,10 @@ test "a name can't break a CSV, or run as a formula" {
     ["'=1+1", "10.00", "too young"],
   ]
 }
+
+test "an opening's stands are named in the order of stands.csv" {
+  var forest = row_of([1, 1, 1])
+  forest.borders = [(0, 2), (2, 1)]
+  message = as_text(untouched(forest)) catch breach { breach_text(forest, breach) }
+  expect message == "decade 1 has an opening of 30.00 (s0, s1, s2), and the limit is 20.00"
+}
