@@ -106,6 +106,20 @@ pub proof fn holds_for_uncut_stands(council: Council, stand: Stand, year: Int) {
   claim if council.is_old(stand, none, year / 10) { stand.age + year >= council.old_forest_age }
 }
 
+// Nor is the count any stricter than it has to be. Each age is one that the stand really has in the
+// decade, if it's cut as late as it may be. A refusal could be false without this.
+pub proof fn is_no_stricter(council: Council, stand: Stand, cut: Cut, decade: Decade) {
+  spec youngest = match cut {
+    some(earlier) if earlier < decade => 10 * decade - 10 * (earlier + 1)
+    some(same) if same == decade => 0
+    else => stand.age + 10 * decade
+  }
+
+  claim council.is_open(stand, cut, decade) == (youngest < council.regrowth_years)
+  claim council.is_old(stand, cut, decade) == (youngest >= council.old_forest_age)
+  claim council.is_mature(stand, decade) == (stand.age + 10 * decade >= council.min_harvest_age)
+}
+
 // Why a stand can't be cut in any decade.
 pub type Barrier = protected | no_road | barred_road(road: RoadId, crossed: StandId)
 

@@ -1,6 +1,6 @@
 // A schedule that keeps the council's limits. The search only proposes a schedule. Nothing can be
 // reported until `approve` has turned it into a Plan.
-import ./forest { Cut, Forest }
+import ./forest { Cut, Forest, Stand }
 import ./openings { Opening, area_of, is_opening, largest_opening }
 import ./roads { RoadId, StandId }
 import ./units { Area, Decade }
@@ -23,6 +23,37 @@ pub type Breach =
   | cut_not_allowed(stand: StandId)
   | opening_too_large(decade: Decade, opening: Opening)
   | too_little_old_forest(decade: Decade, area: Area)
+
+// Whether the schedule really breaks a rule in this way.
+pub spec fn Breach.is_true_of(self, forest: Forest, cuts: [Cut]) -> Bool {
+  council = forest.council
+  cuts.size == forest.stands.size and match self {
+    :cut_not_allowed(id) => id < cuts.size and not allows_cut(forest, forest.stands[id], cuts[id])
+    :opening_too_large(decade, opening) => decade < council.decades
+      and is_opening(forest, cuts, decade, opening.stands)
+      and opening.area.units == area_of(forest, opening.stands)
+      and opening.area > council.max_opening_area
+    :too_little_old_forest(decade, area) => decade < council.decades
+      and area.units == old_forest_units(forest, cuts, decade)
+      and area < council.min_old_forest_area
+  }
+}
+
+pub spec fn keeps_limits(forest: Forest, cuts: [Cut]) -> Bool {
+  cuts.size == forest.stands.size
+    and (every id, stand in forest.stands { allows_cut(forest, stand, cuts[id]) })
+    and every decade in 0..forest.council.decades {
+      keeps_openings_small(forest, cuts, decade)
+        and old_forest_units(forest, cuts, decade) >= forest.council.min_old_forest_area.units
+    }
+}
+
+spec fn allows_cut(forest: Forest, stand: Stand, cut: Cut) -> Bool {
+  decade = cut else return true
+  forest.may_cut(stand)
+    and decade < forest.council.decades
+    and stand.age + 10 * decade >= forest.council.min_harvest_age
+}
 
 spec fn keeps_openings_small(forest: Forest, cuts: [Cut], decade: Decade) -> Bool {
   every group: List<StandId> {
@@ -57,6 +88,8 @@ fn old_forest_area(forest: Forest, cuts: [Cut], decade: Decade) -> Area {
 pub fn approve(forest: Forest, cuts: [Cut]) -> Plan {
   require cuts.size == forest.stands.size
   claim if succeeds { identical(result.forest, forest) and result.cuts == cuts }
+  claim succeeds == keeps_limits(forest, cuts)
+  claim if fails Breach(breach) { breach.is_true_of(forest, cuts) }
 
   council = forest.council
   for id, stand in forest.stands {
@@ -82,9 +115,42 @@ pub fn approve(forest: Forest, cuts: [Cut]) -> Plan {
 // The plan that cuts nothing. It fails if the forest breaks a limit as it stands.
 pub fn untouched(forest: Forest) -> Plan {
   claim if succeeds { identical(result.forest, forest) }
+  claim if fails Breach(breach) { breach.is_true_of(forest, no_cuts(forest)) }
 
-  no_cuts: List<Cut> = List.filled(forest.stands.size, none)
-  approve(forest, no_cuts)
+  // The department is never refused a plan that it could have had.
+  claim if fails {
+    every cuts: List<Cut> { not keeps_limits(forest, cuts) }
+  }
+
+  prove every cuts: List<Cut> {
+    if keeps_limits(forest, cuts) { keeps_limits(forest, no_cuts(forest)) }
+  } by {
+    cutting_never_helps(forest, cuts, no_cuts(forest))
+  }
+
+  approve(forest, no_cuts(forest))
+}
+
+pub fn no_cuts(forest: Forest) -> List<Cut> {
+  claim result.size == forest.stands.size and every cut in result { cut is none }
+
+  List.filled(forest.stands.size, none)
+}
+
+// A cut only makes a stand younger, so it can't close an opening or add to the old forest.
+proof fn cutting_never_helps(forest: Forest, cuts: [Cut], uncut: [Cut]) {
+  require keeps_limits(forest, cuts), uncut.size == cuts.size, every cut in uncut { cut is none }
+  claim keeps_limits(forest, uncut)
+
+  prove every decade in 0..forest.council.decades {
+    old_forest_units(forest, cuts, decade) <= old_forest_units(forest, uncut, decade)
+  }
+
+  prove every decade in 0..forest.council.decades {
+    every group: List<StandId> {
+      if is_opening(forest, uncut, decade, group) { is_opening(forest, cuts, decade, group) }
+    }
+  }
 }
 
 pub fn Plan.old_forest(self, decade: Decade) -> Area {

@@ -7,11 +7,15 @@ import ./draft { Draft }
 import ./flow { SteadyFlow }
 import ./forest { Cut, Forest }
 import ./grouping { CheapRoads, FlowOnOpenRoads, Targets }
-import ./plan { Plan, approve, untouched }
+import ./plan { Breach, Plan, approve, keeps_limits, no_cuts, untouched }
 
 // Fails only if the forest breaks a limit before anything is cut.
 pub fn make_plan(forest: Forest, rounds: Size, seed: Int) -> Plan {
   claim if succeeds { identical(result.forest, forest) }
+  claim if fails Breach(breach) { breach.is_true_of(forest, no_cuts(forest)) }
+  claim if fails {
+    every cuts: List<Cut> { not keeps_limits(forest, cuts) }
+  }
 
   var rng = random.new(seed)
   uncut = Draft.new(untouched(forest))
