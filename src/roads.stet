@@ -36,12 +36,17 @@ pub fn Network.route(self, start: RoadId) -> List<RoadId> {
   require start < @roads.size
   claim every road: RoadId { result.has(road) == @leads_over(start, road) }
   claim every road in result { road < @roads.size }
+  claim every at, road in result {
+    every earlier in 0..at { result[earlier] > road }
+  }
 
   var route = List<RoadId>(), current = start
   loop {
     invariant every road: RoadId {
       @leads_over(start, road) == (route.has(road) or @leads_over(current, road))
     }
+
+    invariant every road in route { road > current }
 
     route.push(current)
     current = @roads[current].joins else return route
