@@ -76,12 +76,7 @@ pub fn Draft.new(plan: Plan) -> Draft {
 
 fn earliest_cut(forest: Forest, id: StandId) -> Decade? {
   if forest.barrier(id) is not none { return none }
-  stand = forest.stands[id]
-  for decade in 0..forest.council.decades {
-    if forest.council.is_mature(stand, decade) and stand.timber_in(decade) > 0 { return decade }
-  }
-
-  none
+  forest.council.first_harvest(forest.stands[id])
 }
 
 pub fn Draft.yield_of(self, stand: StandId, decade: Decade) -> Int {

@@ -86,6 +86,15 @@ pub fn Council.is_mature(self, stand: Stand, decade: Decade) -> Bool {
   stand.age_in(none, decade) >= @min_harvest_age
 }
 
+// The first decade in which the stand is old enough and has any timber.
+pub fn Council.first_harvest(self, stand: Stand) -> Decade? {
+  for decade in 0..@decades {
+    if @is_mature(stand, decade) and stand.timber_in(decade) > 0 { return decade }
+  }
+
+  none
+}
+
 // Planning by decades hides nothing from someone who walks the forest. Whichever year a stand is
 // cut in, ground that hasn't regrown is counted as open, and what's counted as old really is.
 pub proof fn holds_in_every_year(council: Council, stand: Stand, cut_year: Int, year: Int) {
@@ -136,9 +145,23 @@ pub spec fn Forest.may_cut(self, stand: Stand) -> Bool {
   }
 }
 
+pub spec fn Forest.is_barred_by(self, stand: Stand, barrier: Barrier) -> Bool {
+  match barrier {
+    :protected => stand.is_protected
+    :no_road => stand.road is none
+    :barred_road(id, crossed) => stand.road is some(start)
+      and @network.leads_over(start, id)
+      and @network.roads.get(id) is some(road)
+      and road.status is :proposed
+      and road.crosses.has(crossed)
+      and @stands[crossed].is_protected
+  }
+}
+
 pub fn Forest.barrier(self, id: StandId) -> Barrier? {
   require id < @stands.size
   claim (result is none) == @may_cut(@stands[id])
+  claim if result is some(barrier) { @is_barred_by(@stands[id], barrier) }
 
   if @stands[id].is_protected { return :protected }
   start = @stands[id].road else return :no_road

@@ -168,6 +168,45 @@ pub fn keeps_rules(forest: Forest, cuts: [Cut]) -> Bool {
   true
 }
 
+// What the report should say of a stand that isn't cut, found by trying it in each decade.
+pub fn reason_standing(forest: Forest, cuts: [Cut], id: StandId) -> Text {
+  council = forest.council
+  stand = forest.stands[id]
+  if stand.is_protected { return "protected" }
+  if stand.road is none { return "no road" }
+  for road_id in way_out(forest, stand.road).reversed() {
+    road = forest.network.roads[road_id]
+    for crossed in road.crosses {
+      if road.status is :proposed and forest.stands[crossed].is_protected {
+        return "new road {road.name} would cross protected stand {forest.stands[crossed].name}"
+      }
+    }
+  }
+
+  if stand.area > council.max_opening_area { return "larger than an opening may be" }
+
+  decades = List.filled_by(council.decades, decade => decade)
+  old_enough = decades.filter(decade => stand.age + 10 * decade >= council.min_harvest_age)
+  if old_enough.is_empty() { return "too young" }
+  worth_cutting = old_enough.filter(decade => timber_of(stand, decade) > 0)
+  if worth_cutting.is_empty() { return "no timber" }
+
+  var trial = copy cuts, short_of_old_forest = 0
+  for cut in worth_cutting {
+    trial[id] = cut
+    if keeps_rules(forest, trial) { return "allowed, but not chosen" }
+    if decades.any(
+      decade => ground_in(forest, trial, decade).old_forest < council.min_old_forest_area
+    ) {
+      short_of_old_forest += 1
+    }
+  }
+
+  if short_of_old_forest == worth_cutting.size { return "needed as old forest" }
+  if short_of_old_forest == 0 { return "would make too large an opening" }
+  "needed as old forest, or would make too large an opening"
+}
+
 pub fn random_cut(edit rng: random.Rng, forest: Forest) -> Cut {
   if rng.chance(0.25) { none } else { rng.below(forest.council.decades) }
 }

@@ -1,12 +1,12 @@
 // The tables that describe a plan, as text for reading or as CSV.
 import csv
 import unicode { Align }
-import ./draft { Change, Draft, Limit }
+import ./draft { Draft }
 import ./forest { Barrier, Council, Forest }
 import ./openings { largest_opening }
 import ./plan { Breach, Plan }
-import ./roads { StandId }
 import ./roadwork { road_jobs }
+import ./standing { Reason, why_standing }
 
 pub table Section | title: Str {
   decades         | "Decades"
@@ -163,35 +163,25 @@ fn standing_table(plan: Plan) -> Table {
   var draft = Draft.new(plan)
   for id, stand in plan.forest.stands {
     if plan.cuts[id] is none {
-      table.rows.push([stand.name, "{stand.area}", why_standing(edit draft, id)])
+      reason = reason_text(plan.forest, why_standing(edit draft, id))
+      table.rows.push([stand.name, "{stand.area}", reason])
     }
   }
 
   table
 }
 
-// Tries adding the stand to each decade, to see what's in the way. The draft ends as it began.
-fn why_standing(edit draft: Draft, id: StandId) -> Text {
-  council = draft.forest.council
-  if draft.forest.barrier(id) is some(barrier) { return barrier_text(draft.forest, barrier) }
-  if draft.forest.stands[id].area > council.max_opening_area {
-    return "larger than an opening may be"
+fn reason_text(forest: Forest, reason: Reason) -> Text {
+  match reason {
+    :obstacle(:barrier(barrier)) => barrier_text(forest, barrier)
+    :obstacle(:too_large) => "larger than an opening may be"
+    :obstacle(:too_young) => "too young"
+    :obstacle(:no_timber) => "no timber"
+    :limit(:old_forest) => "needed as old forest"
+    :limit(:opening) => "would make too large an opening"
+    :either_limit => "needed as old forest, or would make too large an opening"
+    :not_chosen => "allowed, but not chosen"
   }
-
-  if not council.is_mature(draft.forest.stands[id], council.decades - 1) { return "too young" }
-  if draft.earliest[id] is none { return "no timber" }
-
-  var limits = Set<Limit>()
-  for decade in 0..council.decades {
-    if not draft.allows(id, decade) { continue }
-    limit = draft.limit_against([Change { stand: id, from: none, to: decade }])
-      else return "allowed, but not chosen"
-    limits.add(limit)
-  }
-
-  if not limits.has(:opening) { return "needed as old forest" }
-  if not limits.has(:old_forest) { return "would make too large an opening" }
-  "needed as old forest, or would make too large an opening"
 }
 
 fn barrier_text(forest: Forest, barrier: Barrier) -> Text {

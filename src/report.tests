@@ -1,4 +1,6 @@
+import random
 import ./growth { GrowthPoint, GrowthTable }
+import ./model { random_plan, reason_standing }
 import ./plan { approve, untouched }
 import ./roads { Network }
 import ./samples { existing_road, proposed_road, row_of }
@@ -79,6 +81,31 @@ test "one limit may be in the way at first, and the other later" {
   forest.council.min_old_forest_area = 10
   expect reasons(approve(forest, [2, none, 2, none]))[0]
     == "needed as old forest, or would make too large an opening"
+}
+
+// Checks the reasons in a random plan, and returns them.
+fn checked_reasons(seed: Int) -> List<Text> {
+  var rng = random.new(seed), expected = List<Text>()
+  plan = random_plan(edit rng, 9)
+  for id, cut in plan.cuts {
+    if cut is none { expected.push(reason_standing(plan.forest, plan.cuts, id)) }
+  }
+
+  expect reasons(plan) == expected
+  expected
+}
+
+test "each stand's reason is the model's" (seed: u32) { _ = checked_reasons(seed) }
+
+test "the random plans reach all ten reasons" {
+  var seen = Set<Text>()
+  for seed in 0..300 {
+    for reason in checked_reasons(seed) {
+      seen.add(if reason.starts_with("new road") { "new road" } else { reason })
+    }
+  }
+
+  expect seen.size == 10
 }
 
 test "a name can't break a CSV, or run as a formula" {
