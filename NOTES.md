@@ -23,5 +23,6 @@
 - An existing road may be used even where it crosses a protected stand. A proposed road that crosses one is never built, even in part, and nothing on or beyond it is cut.
 - A proposed road is built in the first decade that needs it. Roads take up no area, and don't separate openings.
 - The limits cover the plan's own decades, and nothing is held back for the time after them, apart from the old forest.
-- Names have to match exactly, apart from spaces around them. An unknown name or setting is refused. Extra CSV columns are ignored.
+- Names have to match exactly, apart from spaces around them. An unknown name or setting is refused. A stand's name can't be blank, have a semicolon, or begin or end with a line break, since `crosses` would lose it or take it for another stand's.
+- Extra CSV columns are ignored. But a filled cell that has no heading is refused if it's to the right of `neighbor` or `crosses`, since it may be a second neighbor or crossing.
 - In CSV output, a name that a spreadsheet would run as a formula gets a `'` before it.

@@ -53,7 +53,7 @@ fn Place.error(self, message: Str) -> InputError {
 type Names { kind: Text, ids: Map<Text, Size> = Map() }
 
 fn Names.add(edit self, name: Str, place: Place) {
-  if name.is_empty() { fail place.error("the {@kind} has no name") }
+  if name.is_blank() { fail place.error("the {@kind} has no name") }
   if @ids.has(name) { fail place.error("{@kind} \"{name}\" is listed twice") }
   @ids[name] = @ids.size
 }
@@ -70,8 +70,13 @@ pub fn parse(sources: Sources) -> Forest {
   stand_rows = read_rows<StandRow>(:stands, sources.stands)
   var stand_names = Names { kind: "stand" }
   for (place, row) in stand_rows {
-    if row.stand.has(';') { fail place.error("a stand's name can't have a semicolon") }
     stand_names.add(row.stand, place)
+
+    // In `crosses`, such a name would be read as some other stand's.
+    if row.stand.has(';') { fail place.error("a stand's name can't have a semicolon") }
+    if row.stand.trim() != row.stand {
+      fail place.error("a stand's name can't begin or end with a line break")
+    }
   }
 
   tables = parse_growth(sources.growth)
@@ -80,7 +85,13 @@ pub fn parse(sources: Sources) -> Forest {
   Forest { council, stands, borders: parse_borders(sources.neighbors, stand_names), network }
 }
 
-fn read_rows<T: csv.Csv + Owned>(source: Source, text: Str) -> List<(Place, T)> {
+// `spills` names a column that someone might carry on into the cells to its right. Those are
+// refused if they have no heading, since ignoring one would lose a neighbor or a crossing.
+fn read_rows<T: csv.Csv + Owned>(
+  source: Source,
+  text: Str,
+  spills: Str? = none,
+) -> List<(Place, T)> {
   var rows = List<(Place, T)>()
   {
     var reader = csv.named_reader(text, ',')
@@ -91,11 +102,18 @@ fn read_rows<T: csv.Csv + Owned>(source: Source, text: Str) -> List<(Place, T)> 
       }
     }
 
+    spill_from = reader.names.find_where(name => name == spills) else reader.names.size
     while reader.next() {
       // A spreadsheet saves an empty row as a line of commas.
       if reader.row.all(cell => cell.is_blank()) { continue }
-      row = reader.decode<T>(csv.RecordOptions { trim_cells: true })
-      rows.push((Place { source, line: reader.line }, row))
+      place = Place { source, line: reader.line }
+      for at in spill_from..reader.names.size {
+        if reader.names[at].is_blank() and not reader.row[at].is_blank() {
+          fail place.error("\"{reader.row[at]}\" is in a column with no heading")
+        }
+      }
+
+      rows.push((place, reader.decode<T>(csv.RecordOptions { trim_cells: true })))
     }
   } catch e {
     fail match e {
@@ -122,7 +140,7 @@ fn StandRow.to_stand(
 
 fn parse_borders(text: Str, stand_names: Names) -> List<(StandId, StandId)> {
   var borders = Set<(StandId, StandId)>()
-  for (place, row) in read_rows<NeighborRow>(:neighbors, text) {
+  for (place, row) in read_rows<NeighborRow>(:neighbors, text, spills: "neighbor") {
     one = stand_names.id_of(row.stand, place)
     other = stand_names.id_of(row.neighbor, place)
     if one == other {
@@ -152,7 +170,7 @@ fn parse_growth(text: Str) -> Map<Text, Frozen<GrowthTable>> {
 
 fn parse_roads(text: Str, stand_names: Names) -> (Network, Names) {
   var roads = List<Road>(), names = Names { kind: "road" }
-  for (place, row) in from_highway_outward(read_rows<RoadRow>(:roads, text)) {
+  for (place, row) in from_highway_outward(read_rows<RoadRow>(:roads, text, spills: "crosses")) {
     // If it's really a new road, calling it an existing one would let it cross a protected stand.
     if row.status is :existing and row.build_cost > 0 {
       fail place.error("road \"{row.road}\" exists already, so its build_cost must be 0")

@@ -78,6 +78,29 @@ test "a name that's missing, repeated or ambiguous is refused" {
   expect complaint(:neighbors, "B,A", "B,B") == `line 3: stand "B" can't be its own neighbor`
 }
 
+// `crosses` would drop the first of these as blank, and take the others for stand A.
+test "a stand's name that a crossing would lose or mistake is refused" {
+  expect complaint(:stands, "B,", "\u{a0},") == "line 3: the stand has no name"
+  expect complaint(:stands, "B,", each("\"A\n\",", "\"\r\nA\","))
+    == "line 3: a stand's name can't begin or end with a line break"
+}
+
+test "a second neighbor or crossing that's typed in the next cell is refused" {
+  expect complaint(:neighbors, "neighbor\nA,B\nB,A", "neighbor,\nA,B,\nB,A,C")
+    == `line 3: "C" is in a column with no heading`
+  expect complaint(
+    :roads,
+    "crosses\nspur,main,proposed,90,5,A; B",
+    "crosses,,\nspur,main,proposed,90,5,A,,B",
+  ) == `line 2: "B" is in a column with no heading`
+}
+
+test "other cells with no heading are ignored" {
+  neighbors = ",stand,neighbor,\n0,A,B,\n"
+  growth = "growth_table,age,volume,\nfir,100,500,a guess\n"
+  expect parse(Sources { ..sample(), neighbors, growth }).borders == [(0, 1)]
+}
+
 test "roads that make no sense are refused" {
   expect complaint(:roads, "main,,", "main,spur,")
     == `line 2: road "spur" leads back to itself, and never to the highway`
