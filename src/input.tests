@@ -1,3 +1,6 @@
+import random
+import ./files { awkward_forest, files_for, road_name }
+
 const council_text = """
   \{
     "decades": 4, "max_opening_area": 20, "regrowth_years": 10,
@@ -53,6 +56,34 @@ test "the five files make a forest, whatever order their rows are in" {
     open_cost: 5,
     crosses: [0, 1],
   }
+}
+
+// All that the forest says, by name, so that the order of its lists makes no difference.
+fn facts(forest: Forest) -> List<Text> {
+  names = forest.stands.map(stand => stand.name)
+  var lines = List<Text>()
+  for stand in forest.stands {
+    lines.push("stand {(stand.name, stand.area, stand.age, stand.is_protected)}")
+    lines.push("{stand.name} is on road {road_name(forest, stand.road)}")
+    lines.push("{stand.name} grows by {stand.growth.points}")
+  }
+
+  for (one, other) in forest.borders { lines.push("border {[names[one], names[other]].sorted()}") }
+  for road in forest.network.roads {
+    lines.push("road {(road.name, road.status, road.build_cost, road.open_cost)}")
+    lines.push("{road.name} joins {road_name(forest, road.joins)}")
+    lines.push("{road.name} crosses {road.crosses.map(id => names[id])}")
+  }
+
+  lines.sorted()
+}
+
+test "a random forest that's written to the files is read back the same" (seed: u32) {
+  var rng = random.new(seed)
+  written = awkward_forest(edit rng, rng.below(13))
+  forest = parse(files_for(written, edit rng))
+  expect forest.council == written.council
+  expect facts(forest) == facts(written)
 }
 
 test "a spreadsheet's marks, capitals, spaces, empty rows and extra columns are accepted" {
