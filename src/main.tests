@@ -1,5 +1,11 @@
 // These tests run the real main on a simulated machine.
+import csv
+import random
 import server/scenarios { CommandResult, read_file, run_command, start_command, write_file }
+import ./audit { Rows, expected_refusal, expected_tables }
+import ./files { awkward_forest, files_for }
+import ./forest { Cut, Forest }
+import ./model { keeps_rules, timber_of }
 
 const council = `{"decades": 3, "max_opening_area": 15, "regrowth_years": 10, `
   + `"old_forest_age": 150, "min_old_forest_area": 8, "min_harvest_age": 60}`
@@ -94,4 +100,51 @@ test "a reader that goes away ends the tool with 141" with scenarios {
     process.close_output()
     expect process.wait_for_exit(1m) == 141
   })
+}
+
+fn printed_rows(section: Section) -> Rows {
+  run = run_command("f --rounds 1 --csv {section.name}")
+  expect run.exit_code == 0 and run.stderr == ""
+  csv.rows(run.stdout, ',')[1..].sorted()
+}
+
+// Judges the command by the forest that was written to its files, and not by the one that it read.
+fn audit_command(forest: Forest, edit rng: random.Rng) {
+  sources = files_for(forest, edit rng)
+  write_file("f/council.json", sources.council)
+  write_file("f/stands.csv", sources.stands)
+  write_file("f/neighbors.csv", sources.neighbors)
+  write_file("f/growth.csv", sources.growth)
+  write_file("f/roads.csv", sources.roads)
+
+  if expected_refusal(forest) is some((start, end)) {
+    run = run_command("f")
+    expect run.exit_code == 1 and run.stdout == ""
+    expect run.stderr.starts_with(start) and run.stderr.ends_with(end)
+    return
+  }
+
+  harvests = printed_rows(:harvests)
+  var cuts: List<Cut> = List.filled(forest.stands.size, none)
+  for row in harvests {
+    id = forest.stands.find_where(stand => stand.name == row[2]) else panic("no such stand")
+    decade = (row[0].to_int() else panic("a decade is a number")) - 1
+    cuts[id] = decade
+    expect timber_of(forest.stands[id], decade) > 0
+  }
+
+  expect keeps_rules(forest, cuts)
+
+  expected = expected_tables(forest, cuts)
+  expect harvests == expected.harvests.sorted()
+  expect printed_rows(:decades) == expected.decades.sorted()
+  expect printed_rows(:roads) == expected.roads.sorted()
+  expect printed_rows(:standing) == expected.standing.sorted()
+}
+
+test "from a random forest's files to the printed tables, all agrees with the model" (seed: u32)
+    with scenarios {
+  var rng = random.new(seed)
+  forest = awkward_forest(edit rng, 10)
+  with_forest(() => audit_command(forest, edit rng))
 }
