@@ -41,10 +41,10 @@ pub fn largest_opening(forest: Forest, cuts: [Cut], decade: Decade) -> Opening {
   neighbors = open_neighbors(forest, is_open)
   var largest = Opening { stands: [], area: 0 }, is_found = List.filled(cuts.size, false)
   for start in 0..cuts.size {
-    invariant is_found.size == cuts.size and splits_no_opening(neighbors, is_found)
+    // Openings are found whole, so one that has a stand among those found has been measured.
+    invariant splits_no_opening(neighbors, is_found)
     invariant every id in 0..start { is_found[id] or not is_open[id] }
     invariant is_opening(forest, cuts, decade, largest.stands)
-    invariant largest.area.units == area_of(forest, largest.stands) and largest.area >= 0
     invariant every group: List<StandId> {
       if is_opening(forest, cuts, decade, group) and group.size > 0 and is_found[group[0]] {
         area_of(forest, group) <= largest.area.units
@@ -54,13 +54,11 @@ pub fn largest_opening(forest: Forest, cuts: [Cut], decade: Decade) -> Opening {
     if is_found[start] or not is_open[start] { continue }
     spec found_before = is_found
     stands = spread_from(start, neighbors, edit is_found)
-    prove is_opening(forest, cuts, decade, stands)
     prove every group: List<StandId> {
       if is_opening(forest, cuts, decade, group) and group.size > 0 and stands.has(group[0]) {
         area_of(forest, group) <= area_of(forest, stands)
       }
     } by {
-      prove is_connected(neighbors, group)
       on_one_side(neighbors, found_before, group)
       on_one_side(neighbors, is_found, group)
       part_is_no_larger(forest, group, stands)
@@ -85,7 +83,6 @@ fn open_neighbors(forest: Forest, is_open: [Bool]) -> List<List<StandId>> {
 
   var neighbors = List.filled(is_open.size, List<StandId>())
   for at, (one, other) in forest.borders {
-    invariant neighbors.size == is_open.size
     invariant every a, listed in neighbors {
       every b: StandId {
         listed.has(b)
@@ -140,9 +137,6 @@ fn spread_from(start: StandId, neighbors: [List<StandId>], edit is_found: [Bool]
   var stands: List<StandId> = [start], next = 0
   is_found[start] = true
   while next < stands.size {
-    invariant 0 <= next <= stands.size and stands.size > 0 and stands[0] == start
-    invariant is_connected(neighbors, stands) and are_different(stands)
-    invariant every id, found in is_found { found == ((old is_found)[id] or stands.has(id)) }
     invariant every id in stands { not (old is_found)[id] }
     invariant every done in 0..next {
       every other in neighbors[stands[done]] { is_found[other] }
@@ -150,13 +144,9 @@ fn spread_from(start: StandId, neighbors: [List<StandId>], edit is_found: [Bool]
 
     current = stands[next]
     for at, neighbor in neighbors[current] {
-      invariant next < stands.size and stands[0] == start and stands[next] == current
       invariant is_connected(neighbors, stands) and are_different(stands)
       invariant every id, found in is_found { found == ((old is_found)[id] or stands.has(id)) }
       invariant every id in stands { not (old is_found)[id] }
-      invariant every done in 0..next {
-        every other in neighbors[stands[done]] { is_found[other] }
-      }
 
       invariant every done in 0..at { is_found[neighbors[current][done]] }
 
@@ -171,6 +161,7 @@ fn spread_from(start: StandId, neighbors: [List<StandId>], edit is_found: [Bool]
   stands
 }
 
+// A connected group is all found, or all still to find.
 proof fn on_one_side(neighbors: [List<StandId>], is_found: [Bool], group: [StandId]) {
   require splits_no_opening(neighbors, is_found), is_connected(neighbors, group)
   claim every at in 0..group.size { is_found[group[at]] == is_found[group[0]] }

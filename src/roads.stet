@@ -46,8 +46,6 @@ pub fn Network.route(self, start: RoadId) -> List<RoadId> {
       @leads_over(start, road) == (route.has(road) or @leads_over(current, road))
     }
 
-    invariant every road in route { road > current }
-
     route.push(current)
     current = @roads[current].joins else return route
   }

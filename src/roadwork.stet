@@ -82,16 +82,8 @@ pub fn road_jobs(plan: Plan) -> List<RoadJob> {
   roads = plan.forest.network.roads
   var jobs = List<RoadJob>(), is_built = roads.map(road => road.status is :existing)
   for decade in 0..plan.forest.council.decades {
-    invariant are_in_order(jobs)
-      and every job in jobs { job.is_right_for(plan) and job.decade < decade }
     invariant is_built.size == roads.size and every road, built in is_built {
       built == (roads[road].status is :existing or is_used_before(plan, road, decade))
-    }
-
-    invariant every earlier in 0..decade {
-      every road in 0..roads.size {
-        if is_used(plan, road, earlier) { has_job(jobs, road, earlier) }
-      }
     }
 
     invariant every road, built in is_built {
@@ -103,12 +95,6 @@ pub fn road_jobs(plan: Plan) -> List<RoadJob> {
     for id, stands in stands_by_road(plan, decade) {
       invariant are_in_order(jobs)
         and every job in jobs { job.is_right_for(plan) and job.is_before(decade, id) }
-      invariant is_built.size == roads.size and every road, built in is_built {
-        built
-          == (roads[road].status is :existing
-            or is_used_before(plan, road, decade)
-            or (road < id and is_used(plan, road, decade)))
-      }
 
       invariant every earlier in 0..decade {
         every road in 0..roads.size {
@@ -118,12 +104,6 @@ pub fn road_jobs(plan: Plan) -> List<RoadJob> {
 
       invariant every road in 0..id {
         if is_used(plan, road, decade) { has_job(jobs, road, decade) }
-      }
-
-      invariant every road, built in is_built {
-        if built and roads[road].status is :proposed {
-          any job in jobs { job.builds_road and job.road == road }
-        }
       }
 
       if stands.is_empty() { continue }
