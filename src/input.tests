@@ -153,11 +153,22 @@ test "a number outside its range is refused" {
     == "area: must be a number with at most 2 decimal places, on line 2"
   expect complaint(:council, `"decades": 4`, `"decades": 0`) == `"decades": must be 1 to 100`
   expect complaint(:council, "150", "5") == "old_forest_age must be at least regrowth_years"
+  expect complaint(:council, `"regrowth_years": 10`, `"regrowth_years": 0`)
+    == "regrowth_years must be at least 1"
 }
 
 test "a misspelled setting is refused" {
   expect complaint(:council, `"decades": 4`, `"decades": 4, "timber_gaol": 9`)
     == "line 2: timber_gaol isn't allowed here. Did you mean timber_goal?"
+}
+
+test "a setting or a column that's given twice is refused, and so is a cell too many" {
+  expect complaint(:council, `"decades": 4`, `"decades": 4, "max_opening_area": 99`)
+    == `"max_opening_area": appears twice`
+  expect complaint(:stands, "protected", "protected,Protected")
+    == "two columns have the same name, on line 1"
+  expect complaint(:roads, "A; B", "A,B")
+    == "a row has a different number of cells than the header, on line 2"
 }
 
 test "a damaged file is read or refused, and never causes a panic" (

@@ -22,3 +22,11 @@ if cmp -s plan other; then
   echo "the seed made no difference"
   exit 1
 fi
+
+# A plan that couldn't be written in full isn't taken for a finished one.
+if test -c /dev/full; then
+  status=0
+  "$PROGRAM" "$example" --rounds 1 > /dev/full 2> errors || status=$?
+  test "$status" = 3
+  grep -q '^harvest: the output is incomplete' errors
+fi
