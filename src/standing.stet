@@ -61,6 +61,8 @@ fn obstacle(forest: Forest, id: StandId) -> Obstacle? {
 
 // Tries adding the stand to each decade, to see what's in the way. The draft ends as it began.
 pub fn why_standing(edit draft: Draft, id: StandId) -> Reason {
+  claim if result is :obstacle(found) { obstacle((old draft).forest, id) == found }
+
   if obstacle(draft.forest, id) is some(found) { return :obstacle(found) }
 
   var limits = Set<Limit>()
