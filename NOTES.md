@@ -12,6 +12,9 @@
 4. The old forest that the council requires stands in every decade, even if the timber goal is missed.
 5. A stand is cut at most once, only when it's old enough, and only if a road reaches it.
 6. The timber, open ground and old forest that are reported are those of the schedule that's reported.
+7. The road work lists each road in each decade that it's used, and builds a proposed road once, by its first use.
+8. A forest gets no plan only if no schedule could keep the limits. The breach that's named is true, and so is each reason for leaving a stand standing.
+9. Every stand, protected mark, neighbor and crossing in the files counts, for the stand that it names, or else the files are refused.
 
 ## Other rules
 - Timber, harvest age and old forest go by a stand's age at the start of the decade. A stand isn't old forest in the decade of its cut, and can grow old again later.
@@ -22,6 +25,7 @@
 - Saving road work never takes a decade that met the goal outside the tolerance. Any other decade may move by the tolerance from what it would have had.
 - An existing road may be used even where it crosses a protected stand. A proposed road that crosses one is never built, even in part, and nothing on or beyond it is cut.
 - A proposed road is built in the first decade that needs it. Roads take up no area, and don't separate openings.
+- A stand that's left standing gets one reason, which takes the rest of the plan as it is. In a decade where both limits are in the way, old forest is the one that's counted.
 - The limits cover the plan's own decades, and nothing is held back for the time after them, apart from the old forest.
 - Names have to match exactly, apart from spaces around them. An unknown name or setting is refused. A stand's name can't be blank, have a semicolon, or begin or end with a line break, since `crosses` would lose it or take it for another stand's.
 - Extra CSV columns are ignored. But a filled cell that has no heading is refused if it's to the right of `neighbor` or `crosses`, since it may be a second neighbor or crossing.

@@ -41,8 +41,21 @@ It has five files, like those in [example/](example). Use any units of area, vol
 - No group of touching stands that haven't regrown is larger than the limit, in any decade.
 - The required old forest stands in every decade.
 
-It's also proved that the way ages are counted misses no open ground and overstates no old forest, whichever year of its decade a stand is cut in, and that each decade's open ground and old forest are the sums over those stands.
+**Also proved:**
+- **Ages.** The way they're counted misses no open ground and overstates no old forest, whichever year of its decade a stand is cut in. It's no stricter than a cut on the decade's last day calls for.
+- **Input.** If the files are accepted, the forest has just the stands, protected marks, neighbors, growth points, roads and crossings that their rows give, each tied to the stand, table or road that the row names. The proof starts from the rows and the council's settings. Reading those from the files' text, and that good files are accepted, are only tested.
+- **Refusals.** The check passes every schedule that keeps the limits. A forest gets no plan only if no schedule could keep them. The opening or the shortage of old forest that's named is really there, in that decade and with that area.
+- **Timber.** A stand's timber is its area times the volume on its growth table's line, to the nearest whole unit. A decade's timber counts each of its cuts once. It meets the goal just when it's within the tolerance.
+- **Ground.** Each decade's open ground and old forest are the sums over those stands. Its largest opening is a real one, and none is larger.
+- **Road work.** A road has one job in each decade that it carries timber, with the right stands and cost, and no other jobs. A proposed road is built once, in the first of those decades, and never across a protected stand.
+- **Left standing.** The reasons that depend on the stand alone are true: it's protected, has no road, is behind a new road that would cross a protected stand, is too large, is too young or has no timber.
 
-**Only tested:** reading the files, timber volumes, road costs, printing the tables, and the search. The tests compare it with a slow model of the rules on random forests, and audit a plan for 4,900 stands. The search finds a good plan, which may not be the best one, so a goal that's narrowly missed may be met with another seed or more rounds.
+These proofs are about runs that finish, and don't rule out a crash. They stop at the figures and reasons, before those are put in tables and words.
+
+**Only tested:**
+- Reading the text of the files. Random forests are written to them, with shuffled rows and columns and confusing names, and have to be read back the same.
+- The tables and messages, including the sums for a decade's road cost and a road's timber. The command is run on random forests' files, and every cell of its four CSV tables is compared with a slow model of the rules. The layout of the text report is checked on one plan that was worked out by hand, and a separate script audits a plan for 4,900 stands.
+- The reasons that depend on the rest of the plan: needed as old forest, too large an opening, or allowed but not chosen. The model tries each stand in each decade.
+- The search: that its schedules pass the check, cut no stand that has no timber, keep the flow steady and save road work. It finds a good plan, which may not be the best one, so a goal that's narrowly missed may be met with another seed or more rounds.
 
 [NOTES.md](NOTES.md) has the questions for the council, and the finer rules.
