@@ -46,7 +46,7 @@ It has five files, like those in [example/](example). Use any units of area, vol
 - **Input.** If the files are accepted, the forest has just the stands, protected marks, neighbors, growth points, roads and crossings that their rows give, each tied to the stand, table or road that the row names. The proof starts from the rows and the council's settings. Reading those from the files' text, and that good files are accepted, are only tested.
 - **Refusals.** The check passes every schedule that keeps the limits. A forest gets no plan only if no schedule could keep them. The opening or the shortage of old forest that's named is really there, in that decade and with that area.
 - **Timber.** A stand's timber is its area times the volume on its growth table's line, to the nearest whole unit. A decade's timber counts each of its cuts once. It meets the goal just when it's within the tolerance.
-- **Ground.** Each decade's open ground and old forest are the sums over those stands. Its largest opening is a real one, and none is larger.
+- **Ground.** Each decade's open ground and old forest are the total areas of the stands that are open or old in it. Its largest opening is a real one, and none is larger.
 - **Road work.** A road has one job in each decade that it carries timber, with the right stands and cost, and no other jobs. A proposed road is built once, in the first of those decades, and never across a protected stand.
 - **Left standing.** The reasons that depend on the stand alone are true: it's protected, has no road, is behind a new road that would cross a protected stand, is too large, is too young or has no timber.
 
