@@ -59,6 +59,18 @@ test "nothing is cut if the only road would cross a protected stand" with scenar
   })
 }
 
+test "a crossing under a second heading doesn't let a road through" with scenarios {
+  with_forest(() => {
+    edit_file("f/roads.csv", "crosses", "crosses,crosses2")
+    edit_file("f/roads.csv", ",A", ",A,C")
+    expect run_command("f --rounds 3 --csv roads") == CommandResult {
+      exit_code: 2,
+      stderr: "harvest: roads.csv: line 2: \"crosses2\" names stand \"C\", but only \"crosses\" "
+        + "is read. Move the stand, or rename the column\n",
+    }
+  })
+}
+
 fn no_plan(reason: Str) -> CommandResult {
   stderr = "harvest: no plan can keep the limits: even if nothing is cut, {reason}\n"
   CommandResult { exit_code: 1, stderr }
