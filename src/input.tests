@@ -86,6 +86,51 @@ test "a random forest that's written to the files is read back the same" (seed: 
   expect facts(forest) == facts(written)
 }
 
+fn edit_cells(edit text: Text, change: fn(edit List<List<Text>>)) {
+  var rows = csv.rows(text, ','), writer = csv.Writer.for_programs(',')
+  change(edit rows)
+  for row in rows { writer.write_row(row) }
+  text = writer.take_text()
+}
+
+const further_columns: List<(Source, Text)> = [
+  (:neighbors, "neighbor2"),
+  (:neighbors, "neighbor.1"),
+  (:neighbors, "Second Neighbour"),
+  (:neighbors, "other_neighbors"),
+  (:roads, "crosses_2"),
+  (:roads, "Also crosses"),
+  (:roads, "crossing 2"),
+]
+
+test "a further column of neighbors or crossings is ignored only if it names no stand" (seed: u32) {
+  var rng = random.new(seed)
+  written = awkward_forest(edit rng, rng.between(2, 12))
+  (source, heading) = further_columns[rng.below(further_columns.size)]
+  var sources = files_for(written, edit rng), is_named = false
+  edit_cells(edit sources.text_of(source), rows => {
+    column = rng.between(0, rows[0].size)
+    rows[0].insert(column, heading)
+    for edit row in rows[1..] {
+      if row.all(cell => cell.is_blank()) or rng.chance(0.5) {
+        row.insert(column, "")
+      } else if is_named or rng.chance(0.5) {
+        row.insert(column, "120.5")
+      } else {
+        name = written.stands[rng.below(written.stands.size)].name
+        row.insert(column, if rng.chance(0.5) { name } else { "the creek; {name} " })
+        is_named = true
+      }
+    }
+  })
+
+  if is_named {
+    expect parse(sources) fails InputError { .. }
+  } else {
+    expect facts(parse(sources)) == facts(written)
+  }
+}
+
 test "a spreadsheet's marks, capitals, spaces, empty rows and extra columns are accepted" {
   neighbors = "\u{feff}Neighbor, Stand ,length\r\n A , B,120\r\n,,\r\n"
   expect parse(Sources { ..sample(), neighbors }).borders == [(0, 1)]
