@@ -28,5 +28,5 @@
 - A stand that's left standing gets one reason, which takes the rest of the plan as it is. In a decade where both limits are in the way, old forest is the one that's counted.
 - The limits cover the plan's own decades, and nothing is held back for the time after them, apart from the old forest.
 - Names have to match exactly, apart from spaces around them. An unknown name or setting is refused. A stand's name can't be blank, have a semicolon, or begin or end with a line break, since `crosses` would lose it or take it for another stand's.
-- Extra CSV columns are ignored. But a filled cell that has no heading is refused if it's to the right of `neighbor` or `crosses`, since it may be a second neighbor or crossing.
+- Extra CSV columns are ignored, but two kinds of cell are refused, since each may be a second neighbor or crossing. One is a filled cell that has no heading, to the right of `neighbor` or `crosses`. The other names a stand under a heading like theirs, such as `neighbor2` or `also crosses`.
 - In CSV output, a name that a spreadsheet would run as a formula gets a `'` before it.

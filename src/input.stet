@@ -64,20 +64,60 @@ pub fn parse(sources: Sources) -> Forest {
     fail InputError { source: :council, message: "{e}" }
   }
 
+  stands = read_rows<StandRow>(:stands, sources.stands)
+  stand_names = Set.of(stands.map(entry => entry.1.stand))
+  neighbor = StandColumn { heading: "neighbor", stem: "neighbo", stand_names }
+  crosses = StandColumn { heading: "crosses", stem: "cross", stand_names }
   link(council, Rows {
-    stands: read_rows<StandRow>(:stands, sources.stands),
-    neighbors: read_rows<NeighborRow>(:neighbors, sources.neighbors, spills: "neighbor"),
+    stands,
+    neighbors: read_rows<NeighborRow>(:neighbors, sources.neighbors, spills: neighbor),
     growth: read_rows<GrowthRow>(:growth, sources.growth),
-    roads: read_rows<RoadRow>(:roads, sources.roads, spills: "crosses"),
+    roads: read_rows<RoadRow>(:roads, sources.roads, spills: crosses),
   })
 }
 
-// `spills` names a column that someone might carry on into the cells to its right. Those are
-// refused if they have no heading, since ignoring one would lose a neighbor or a crossing.
+// A column of stands that someone might carry on into other columns. Ignoring those would lose a
+// neighbor or a crossing.
+data StandColumn {
+  heading: Str,
+  stem: Str,  // What the headings of such columns have in common, however they're spelled.
+  stand_names: read Set<Text>,
+}
+
+fn StandColumn.refuse_spills(self, reader: csv.Reader, place: Place) {
+  own = reader.names.find(@heading) else panic("the file has all of its columns")
+  for at, heading in reader.names {
+    cell = reader.row[at]
+    if cell.is_blank() { continue }
+    if at > own and heading.is_blank() {
+      fail place.error("\"{cell}\" is in a column with no heading")
+    }
+
+    if at != own and heading.contains(@stem) and @stand_in(cell) is some(stand) {
+      fail place.error(
+        "\"{heading}\" names stand \"{stand}\", but only \"{@heading}\" is read. "
+          + "Move the stand, or rename the column"
+      )
+    }
+  }
+}
+
+// The first stand that a cell lists, with semicolons or commas between its names.
+fn StandColumn.stand_in(self, cell: Str) -> Text? {
+  for part in cell.split(';') {
+    if @stand_names.has(part.trim()) { return part.trim() }
+    for name in part.split(',') {
+      if @stand_names.has(name.trim()) { return name.trim() }
+    }
+  }
+
+  none
+}
+
 fn read_rows<T: csv.Csv + Owned>(
   source: Source,
   text: Str,
-  spills: Str? = none,
+  spills: StandColumn? = none,
 ) -> List<(Place, T)> {
   var rows = List<(Place, T)>()
   {
@@ -89,17 +129,11 @@ fn read_rows<T: csv.Csv + Owned>(
       }
     }
 
-    spill_from = reader.names.find_where(name => name == spills) else reader.names.size
     while reader.next() {
       // A spreadsheet saves an empty row as a line of commas.
       if reader.row.all(cell => cell.is_blank()) { continue }
       place = Place { source, line: reader.line }
-      for at in spill_from..reader.names.size {
-        if reader.names[at].is_blank() and not reader.row[at].is_blank() {
-          fail place.error("\"{reader.row[at]}\" is in a column with no heading")
-        }
-      }
-
+      if spills is some(column) { column.refuse_spills(reader, place) }
       rows.push((place, reader.decode<T>(csv.RecordOptions { trim_cells: true })))
     }
   } catch e {

@@ -171,6 +171,11 @@ test "a second neighbor or crossing that's typed in the next cell is refused" {
   ) == `line 2: "B" is in a column with no heading`
 }
 
+test "a further column may list its stands with commas" {
+  expect complaint(:neighbors, "neighbor\nA,B\nB,A", "neighbor,neighbors\nA,B,\"creek, B\"")
+    .starts_with(`line 2: "neighbors" names stand "B", but only "neighbor" is read.`)
+}
+
 test "other cells with no heading are ignored" {
   neighbors = ",stand,neighbor,\n0,A,B,\n"
   growth = "growth_table,age,volume,\nfir,100,500,a guess\n"
