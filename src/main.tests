@@ -71,6 +71,16 @@ test "a crossing under a second heading doesn't let a road through" with scenari
   })
 }
 
+test "ditto marks in a column of notes don't hide a neighbor" with scenarios {
+  with_forest(() => {
+    write_file("f/neighbors.csv", "stand,neighbor,notes\nB,C,\"\nA,B,\"\n")
+    expect run_command("f --rounds 3 --csv harvests") == CommandResult {
+      exit_code: 2,
+      stderr: "harvest: neighbors.csv: line 2: a quotation mark has put the next row inside a cell\n",
+    }
+  })
+}
+
 fn no_plan(reason: Str) -> CommandResult {
   stderr = "harvest: no plan can keep the limits: even if nothing is cut, {reason}\n"
   CommandResult { exit_code: 1, stderr }
