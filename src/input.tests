@@ -131,6 +131,45 @@ test "a further column of neighbors or crossings is ignored only if it names no 
   }
 }
 
+fn notes_column(rows: [List<Text>]) -> Size {
+  rows[0].find("notes") else panic("each random file has notes")
+}
+
+test "stray quotation marks in the notes never lose a row" (seed: u32) {
+  var rng = random.new(seed)
+  written = awkward_forest(edit rng, rng.between(2, 12))
+  var sources = files_for(written, edit rng)
+  edit text = sources.text_of(each(:stands, :neighbors, :growth, :roads))
+  edit_cells(edit text, rows => {
+    column = notes_column(rows)
+    first = rng.below(rows.size)
+    for edit row in rows[1..] { row[column] = "" }
+    rows[first][column] = "OPENS"
+    rows[min(first + rng.between(1, 3), rows.size - 1)][column] = "CLOSES"
+  })
+
+  text = text.replace("OPENS", [`"`, `"see map`, `"see map, p. 2`][rng.below(3)])
+  text = text.replace("CLOSES", [`"`, `culvert 24"`][rng.below(2)])
+  forest = parse(sources) catch _ { return }
+  expect facts(forest) == facts(written)
+}
+
+test "a note that runs over several lines is ignored" (seed: u32) {
+  var rng = random.new(seed)
+  written = awkward_forest(edit rng, rng.below(13))
+  var sources = files_for(written, edit rng)
+  edit_cells(edit sources.text_of(each(:stands, :neighbors, :growth, :roads)), rows => {
+    column = notes_column(rows)
+    for edit row in rows[1..] {
+      if not row[column].is_blank() {
+        row[column] = "Seen in May.\nSteep, wet, rocky.\nSee the map."
+      }
+    }
+  })
+
+  expect facts(parse(sources)) == facts(written)
+}
+
 test "a spreadsheet's marks, capitals, spaces, empty rows and extra columns are accepted" {
   neighbors = "\u{feff}Neighbor, Stand ,length\r\n A , B,120\r\n,,\r\n"
   expect parse(Sources { ..sample(), neighbors }).borders == [(0, 1)]
