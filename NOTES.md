@@ -29,4 +29,5 @@
 - The limits cover the plan's own decades, and nothing is held back for the time after them, apart from the old forest.
 - Names have to match exactly, apart from spaces around them. An unknown name or setting is refused. A stand's name can't be blank, have a semicolon, or begin or end with a line break, since `crosses` would lose it or take it for another stand's.
 - Extra CSV columns are ignored, but two kinds of cell are refused, since each may be a second neighbor or crossing. One is a filled cell that has no heading, to the right of `neighbor` or `crosses`. The other names a stand under a heading like theirs, such as `neighbor2` or `also crosses`.
+- A quoted cell may run over several lines. It's refused if it has the commas to be the end of one row and the start of another, since two stray quotation marks would otherwise hide rows.
 - In CSV output, a name that a spreadsheet would run as a formula gets a `'` before it.

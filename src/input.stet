@@ -114,6 +114,18 @@ fn StandColumn.stand_in(self, cell: Str) -> Text? {
   none
 }
 
+// Two stray quotation marks, such as ditto marks, make one cell of all that's between them. That
+// cell starts with the rest of its own row, and ends with the start of a later one.
+fn refuse_swallowed_rows(row: [Text], place: Place) {
+  for at, cell in row {
+    (first_line, some(rest)) = cell.cut('\n') else continue
+    last_line = rest.cut_last('\n').1 else rest
+    if first_line.count(",") >= row.size - 1 - at and last_line.count(",") >= at {
+      fail place.error("a quotation mark seems to have put the next row inside a cell")
+    }
+  }
+}
+
 fn read_rows<T: csv.Csv + Owned>(
   source: Source,
   text: Str,
@@ -122,6 +134,7 @@ fn read_rows<T: csv.Csv + Owned>(
   var rows = List<(Place, T)>()
   {
     var reader = csv.named_reader(text, ',')
+    refuse_swallowed_rows(reader.names, Place { source, line: 1 })
     reader.rename_columns(name => name.trim().lower_ascii())
     for column in csv.column_names<T>() {
       if not reader.names.has(column) {
@@ -133,6 +146,7 @@ fn read_rows<T: csv.Csv + Owned>(
       // A spreadsheet saves an empty row as a line of commas.
       if reader.row.all(cell => cell.is_blank()) { continue }
       place = Place { source, line: reader.line }
+      refuse_swallowed_rows(reader.row, place)
       if spills is some(column) { column.refuse_spills(reader, place) }
       rows.push((place, reader.decode<T>(csv.RecordOptions { trim_cells: true })))
     }

@@ -135,7 +135,7 @@ fn notes_column(rows: [List<Text>]) -> Size {
   rows[0].find("notes") else panic("each random file has notes")
 }
 
-test "stray quotation marks in the notes never lose a row" (seed: u32) {
+test "stray quotation marks in the notes are refused, so that they lose no row" (seed: u32) {
   var rng = random.new(seed)
   written = awkward_forest(edit rng, rng.between(2, 12))
   var sources = files_for(written, edit rng)
@@ -150,8 +150,7 @@ test "stray quotation marks in the notes never lose a row" (seed: u32) {
 
   text = text.replace("OPENS", [`"`, `"see map`, `"see map, p. 2`][rng.below(3)])
   text = text.replace("CLOSES", [`"`, `culvert 24"`][rng.below(2)])
-  forest = parse(sources) catch _ { return }
-  expect facts(forest) == facts(written)
+  expect parse(sources) fails InputError { .. }
 }
 
 test "a note that runs over several lines is ignored" (seed: u32) {

@@ -76,7 +76,8 @@ test "ditto marks in a column of notes don't hide a neighbor" with scenarios {
     write_file("f/neighbors.csv", "stand,neighbor,notes\nB,C,\"\nA,B,\"\n")
     expect run_command("f --rounds 3 --csv harvests") == CommandResult {
       exit_code: 2,
-      stderr: "harvest: neighbors.csv: line 2: a quotation mark has put the next row inside a cell\n",
+      stderr: "harvest: neighbors.csv: line 2: "
+        + "a quotation mark seems to have put the next row inside a cell\n",
     }
   })
 }
