@@ -1,7 +1,8 @@
+import ./forest { Stand }
 import ./model { keeps_rules, random_forest }
-import ./roads { Network }
+import ./roads { Network, Road }
 import ./roadwork { road_jobs }
-import ./samples { existing_road, proposed_road, row_of, square_of }
+import ./samples { existing_road, proposed_road, row_of, square_of, stand_aged }
 
 fn planned(forest: Forest) -> Plan { make_plan(forest, rounds: 40, seed: 1) }
 
@@ -46,6 +47,12 @@ test "a stand that's larger than an opening may be is left standing" {
   expect planned(forest).cuts == [none]
 }
 
+test "a vast stand that can't be cut doesn't unsteady the rest" {
+  var forest = square_of(6)
+  forest.stands.push(Stand { ..stand_aged(100), area: 50_000 })
+  expect planned(forest).flow() == [9_000; 4]
+}
+
 test "a forest with nothing to cut gets a plan" {
   expect planned(row_of([])).flow() == [0; 4]
   expect planned(row_of([12, 15])).flow() == [0; 4]
@@ -74,6 +81,16 @@ test "the stands on one road are cut in one decade" {
 
   plan = planned(forest)
   expect plan.flow() == [4_000; 4] and road_jobs(plan).size == 4
+}
+
+test "a costly road that may not be built doesn't scatter the work on the rest" {
+  var forest = row_of([100; 17])
+  forest.borders = []
+  bridge = Road { ..proposed_road(none, [16]), build_cost: 5_000_000 }
+  forest.network = Network { roads: List.filled(4, existing_road(none)) + [bridge] }
+  for id in 0..16 { forest.stands[id].road = id % 4 }
+  forest.stands[16].is_protected = true
+  expect road_jobs(planned(forest)).size == 4
 }
 
 test "no road is built if the goal can be met without it" {
