@@ -1,4 +1,5 @@
 import ./forest { Stand }
+import ./growth { GrowthPoint, GrowthTable }
 import ./model { keeps_rules, random_forest }
 import ./roads { Network, Road }
 import ./roadwork { road_jobs }
@@ -69,6 +70,34 @@ test "a plan keeps the model's rules, and is refused only if cutting nothing bre
   }
 
   expect keeps_rules(forest, plan.cuts)
+}
+
+test "a stand that can never be cut, and the road to it, make no difference to the plan" (
+  seed: u32,
+) {
+  var rng = random.new(seed)
+  var forest = random_forest(edit rng, 8)
+
+  // So the new stand isn't needed as old forest, and can stay too young.
+  forest.council.min_old_forest_area = 0
+  forest.council.min_harvest_age = 100
+  alone = make_plan(forest, rounds: 1, seed: seed) catch _ { return }
+
+  var road = Road { ..proposed_road(none, []), build_cost: rng.below(10_000_000) }
+  var stand = Stand { ..stand_aged(150), area: 5, road: forest.network.roads.size }
+  match rng.below(6) {
+    0 => stand.is_protected = true
+    1 => stand.road = none
+    2 => stand.area = 50_000
+    3 => stand.age = 25
+    4 => stand.growth = Frozen.of(GrowthTable { points: [GrowthPoint { age: 0, stocking: 0 }] })
+    else => road.crosses = [9]
+  }
+
+  protected = Stand { ..stand_aged(150), is_protected: true }
+  network = Network { roads: forest.network.roads + [road] }
+  larger = Forest { ..forest, stands: forest.stands + [stand, protected], network }
+  expect make_plan(larger, rounds: 1, seed: seed).cuts == alone.cuts + [none, none]
 }
 
 fn Plan.road_cost(self) -> Int { road_jobs(self).sum(job => job.cost) }
