@@ -2,6 +2,7 @@
 // just the ground that the move affects. plan.stet checks the finished schedule without any of this
 // code.
 import ./forest { Cut, Forest }
+import ./obstacles { obstacle }
 import ./plan { Plan }
 import ./roads { StandId }
 import ./units { Area, Decade }
@@ -75,7 +76,7 @@ pub fn Draft.new(plan: Plan) -> Draft {
 }
 
 fn earliest_cut(forest: Forest, id: StandId) -> Decade? {
-  if forest.barrier(id) is not none { return none }
+  if obstacle(forest, id) is not none { return none }
   forest.council.first_harvest(forest.stands[id])
 }
 

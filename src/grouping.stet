@@ -99,9 +99,18 @@ pub type CheapRoads {
 
 pub fn CheapRoads.new(draft: Draft, targets: Targets, may_stray: Bool) -> CheapRoads {
   typical_yield = SteadyFlow.new(draft).typical_yield
-  costs = draft.forest.network.roads.map(road => road.build_cost + road.open_cost)
-  typical_cost = F64(costs.sum()) / F64(max(costs.size, 1))
-  CheapRoads { targets, traffic: Traffic.new(draft), typical_cost, typical_yield, may_stray }
+  traffic = Traffic.new(draft)
+  typical_cost = typical_road_cost(draft, traffic)
+  CheapRoads { targets, traffic, typical_cost, typical_yield, may_stray }
+}
+
+// The search overlooks savings that are far below this, so roads that no cut can use are left out.
+fn typical_road_cost(draft: Draft, traffic: Traffic) -> F64 {
+  var usable = Set<RoadId>()
+  for stand in draft.available { usable.extend(traffic.routes[stand]) }
+  roads = draft.forest.network.roads
+  total = usable.keys().sum(id => roads[id].build_cost + roads[id].open_cost)
+  F64(total) / F64(max(usable.size, 1))
 }
 
 // A road's real cost only falls when its last stand leaves, which gives a search nothing to follow.
