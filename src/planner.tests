@@ -4,6 +4,7 @@ import ./model { keeps_rules, random_forest }
 import ./roads { Network, Road }
 import ./roadwork { road_jobs }
 import ./samples { existing_road, proposed_road, row_of, square_of, stand_aged }
+import ./units { Area, Years }
 
 fn planned(forest: Forest) -> Plan { make_plan(forest, rounds: 40, seed: 1) }
 
@@ -28,6 +29,19 @@ test "decades with nothing old enough to cut don't hold back the rest" {
   forest.council.min_harvest_age = 120
   forest.borders = []
   expect planned(forest).flow() == [0, 0, 3_000, 3_000]
+}
+
+test "two lean decades don't keep the others from the goal" {
+  // Only the first three stands can be cut in the first two decades.
+  var forest = row_of([70, 80, 90] + List.filled_by(36, id => Years(30 + id % 20)))
+  for id in 0..39 { forest.stands[id].area = Area(5 + id * 7 % 13) }
+  forest.stands[0].area = 20
+  forest.borders = []
+  forest.council.decades = 8
+  forest.council.timber_goal = 4_000
+
+  flow = make_plan(forest, rounds: 100, seed: each(1..=8)).flow()
+  expect flow[2..].all(timber => 3_920 <= timber <= 4_080)
 }
 
 test "old forest is kept even though the goal is missed" {
