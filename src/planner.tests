@@ -1,6 +1,6 @@
 import ./forest { Stand }
 import ./growth { GrowthPoint, GrowthTable }
-import ./model { keeps_rules, random_forest }
+import ./model { keeps_rules, random_forest, timber_of }
 import ./roads { Network, Road }
 import ./roadwork { road_jobs }
 import ./samples { existing_road, proposed_road, row_of, square_of, stand_aged }
@@ -187,4 +187,50 @@ test "in a tiny forest, no schedule does better for the leanest decade" {
   // This is far below the command's default, but a few dozen rounds can end in a local best.
   leanest = make_plan(forest, rounds: 300, seed: 1).flow().sorted()[0] catch _ { -1 }
   expect leanest == best_leanest_decade(forest, [])
+}
+
+// How far each decade is from the goal, or from plenty if there's none, with the furthest first.
+fn misses(forest: Forest, cuts: [Cut]) -> List<Int> {
+  var flow = List.filled(forest.council.decades, 0)
+  for id, cut in cuts {
+    if cut is some(decade) { flow[decade] += timber_of(forest.stands[id], decade) }
+  }
+
+  goal = forest.council.timber_goal else 1_000_000
+  flow.map(timber => (timber - goal).abs()).sorted().reversed()
+}
+
+// Each schedule that comes of moving one stand, or of swapping two.
+fn small_changes(forest: Forest, cuts: [Cut]) -> List<List<Cut>> {
+  var schedules = List<List<Cut>>()
+  for id in 0..cuts.size {
+    for decade in 0..=forest.council.decades {
+      var moved = copy cuts
+      moved[id] = if decade < forest.council.decades { decade } else { none }
+      schedules.push(moved)
+    }
+
+    for other in 0..id {
+      var swapped = copy cuts
+      swapped.swap(id, other)
+      schedules.push(swapped)
+    }
+  }
+
+  schedules
+}
+
+test "in a young forest, no small change helps a decade unless a needier one pays for it" {
+  var rng = random.new(each(0..30))
+  var forest = random_forest(edit rng, 16)
+  for id in 4..16 { forest.stands[id].age = rng.between(25, 45) }
+  forest.council.decades = 6
+  forest.council.min_harvest_age = 60
+  forest.council.min_old_forest_area = 0
+  forest.council.timber_tolerance_percent = 0  // No timber is given up to save a road.
+
+  plan = make_plan(forest, rounds: 200, seed: 1) catch _ { return }
+  for cuts in small_changes(forest, plan.cuts) {
+    if misses(forest, cuts) < misses(forest, plan.cuts) { expect not keeps_rules(forest, cuts) }
+  }
 }
