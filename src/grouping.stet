@@ -2,7 +2,7 @@
 // cheapest schedule is one that cuts a road's stands together.
 import ./annealing { Aim }
 import ./draft { Change, Draft, each_decade }
-import ./flow { SteadyFlow }
+import ./flow { Pass, SteadyFlow }
 import ./forest { Council }
 import ./roads { Road, RoadId }
 import ./units { Decade }
@@ -168,8 +168,8 @@ pub CheapRoads is Aim {
 // Wins back what timber it can on the roads that are open already.
 pub type FlowOnOpenRoads { flow: SteadyFlow, targets: Targets, traffic: Traffic }
 
-pub fn FlowOnOpenRoads.new(draft: Draft, targets: Targets) -> FlowOnOpenRoads {
-  FlowOnOpenRoads { flow: SteadyFlow.new(draft), targets, traffic: Traffic.new(draft) }
+pub fn FlowOnOpenRoads.new(draft: Draft, targets: Targets, pass: Pass) -> FlowOnOpenRoads {
+  FlowOnOpenRoads { flow: SteadyFlow.new(draft, pass), targets, traffic: Traffic.new(draft) }
 }
 
 pub FlowOnOpenRoads is Aim {

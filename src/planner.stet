@@ -4,7 +4,7 @@
 import random
 import ./annealing { improve }
 import ./draft { Draft }
-import ./flow { SteadyFlow }
+import ./flow { Pass, SteadyFlow }
 import ./forest { Cut, Forest }
 import ./grouping { CheapRoads, FlowOnOpenRoads, Targets }
 import ./plan { Breach, Plan, approve, keeps_limits, no_cuts, untouched }
@@ -18,9 +18,7 @@ pub fn make_plan(forest: Forest, rounds: Size, seed: Int) -> Plan {
   }
 
   var rng = random.new(seed)
-  uncut = Draft.new(untouched(forest))
-  steady = Draft.new(approved(forest, improve(uncut, SteadyFlow.new(uncut), rounds, edit rng)))
-
+  steady = Draft.new(steadied(untouched(forest), rounds, edit rng))
   targets = Targets.new(steady)
   var grouped = steady
 
@@ -31,7 +29,23 @@ pub fn make_plan(forest: Forest, rounds: Size, seed: Int) -> Plan {
     grouped = Draft.new(approved(forest, improve(grouped, cheap_roads, rounds, edit rng)))
   }
 
-  approved(forest, improve(grouped, FlowOnOpenRoads.new(grouped, targets), rounds, edit rng))
+  for pass in Pass.all {
+    flow = FlowOnOpenRoads.new(grouped, targets, pass)
+    grouped = Draft.new(approved(forest, improve(grouped, flow, pass.share_of(rounds), edit rng)))
+  }
+
+  approved(forest, grouped.cuts)
+}
+
+fn steadied(uncut: Plan, rounds: Size, edit rng: random.Rng) -> Plan {
+  var plan = uncut
+  for pass in Pass.all {
+    draft = Draft.new(plan)
+    flow = SteadyFlow.new(draft, pass)
+    plan = approved(uncut.forest, improve(draft, flow, pass.share_of(rounds), edit rng))
+  }
+
+  plan
 }
 
 fn approved(forest: Forest, cuts: [Cut]) -> Plan {

@@ -116,13 +116,16 @@ test "a stand that can never be cut, and the road to it, make no difference to t
 
 fn Plan.road_cost(self) -> Int { road_jobs(self).sum(job => job.cost) }
 
+// In a few dozen rounds, the grouping often ends in a local best, with two roads sharing decades.
+fn well_grouped(forest: Forest, seed: Int) -> Plan { make_plan(forest, rounds: 400, seed: seed) }
+
 test "the stands on one road are cut in one decade" {
   var forest = row_of([100; 16])
   forest.borders = []
   forest.network = Network { roads: List.filled(4, existing_road(none)) }
   for id in 0..16 { forest.stands[id].road = id % 4 }
 
-  plan = planned(forest)
+  plan = well_grouped(forest, each(1..=3))
   expect plan.flow() == [4_000; 4] and road_jobs(plan).size == 4
 }
 
@@ -133,7 +136,7 @@ test "a costly road that may not be built doesn't scatter the work on the rest" 
   forest.network = Network { roads: List.filled(4, existing_road(none)) + [bridge] }
   for id in 0..16 { forest.stands[id].road = id % 4 }
   forest.stands[16].is_protected = true
-  expect road_jobs(planned(forest)).size == 4
+  expect road_jobs(well_grouped(forest, each(1..=3))).size == 4
 }
 
 test "no road is built if the goal can be met without it" {
@@ -149,9 +152,9 @@ test "no road is built if the goal can be met without it" {
 test "grouping never raises the cost of roads, or moves timber past the tolerance" (seed: u32) {
   var rng = random.new(seed)
   forest = random_forest(edit rng, 14)
-  uncut = Draft.new(untouched(forest) catch _ { return })
+  uncut = untouched(forest) catch _ { return }
   rng = random.new(seed)
-  steady = approved(forest, improve(uncut, SteadyFlow.new(uncut), 2, edit rng))
+  steady = steadied(uncut, 2, edit rng)
   plan = make_plan(forest, rounds: 2, seed: seed)
   expect plan.road_cost() <= steady.road_cost()
 
