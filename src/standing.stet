@@ -13,6 +13,9 @@ pub type Reason =
 pub fn why_standing(edit draft: Draft, id: StandId) -> Reason {
   claim if result is :obstacle(found) { obstacle((old draft).forest, id) == found }
 
+  // A stand that no plan could cut is never called allowed, or blamed on the rest of the plan.
+  claim if result is not :obstacle(_) { obstacle((old draft).forest, id) is none }
+
   if obstacle(draft.forest, id) is some(found) { return :obstacle(found) }
 
   var limits = Set<Limit>()
