@@ -4,6 +4,8 @@
 - **When does regrowth start?** A plan names a decade for each cut, and not a year. So that the limits hold whichever year the crews pick, regrowth is counted from the end of that decade. With 10 years of regrowth, a stand that's cut in decade 1 is open in decades 1 and 2. Counting from the middle would give more timber, but two clearings could then merge on the ground.
 - **What if the forest breaks a limit before anything is cut,** as after a fire, or where old forest is already scarce? The spec allows no exception, so the program names the breach and makes no plan. The council may prefer a plan that doesn't make the breach worse.
 - **Must every available stand be cut?** It's read as "at most once". A stand is left standing if a limit or the steady flow calls for that, and there's no second rotation.
+- **Should files that may be incomplete be refused?** The program has no map, so it can't tell that a neighbor or a crossing is missing. It accepts a stand with no neighbors, a proposed road that crosses nothing, a file that ends early at a row's end, and a stand that's named only under an unrelated heading such as `notes`. Any of these can lead to too large an opening, or a road across a protected stand. It could instead ask for the word "none" wherever there really is none.
+- **With no goal, should the richer decades be held down?** Each decade gets what it can without taking from a leaner one, so a young forest may give 56,000 in its first two decades and 108,000 in the rest. A level flow would leave much of that timber standing. Setting `timber_goal` does that today.
 
 ## Rules that must always hold
 1. A protected stand is never cut.
@@ -14,7 +16,7 @@
 6. The timber, open ground and old forest that are reported are those of the schedule that's reported.
 7. The road work lists each road in each decade that it's used, and builds a proposed road once, by its first use.
 8. A forest gets no plan only if no schedule could keep the limits. The breach that's named is true, and so is each reason for leaving a stand standing.
-9. Every stand, protected mark, neighbor and crossing in the files counts, for the stand that it names, or else the files are refused.
+9. Every stand, protected mark, neighbor and crossing in the files' own columns counts, for the stand that it names, or else the files are refused.
 
 ## Other rules
 - Timber, harvest age and old forest go by a stand's age at the start of the decade. A stand isn't old forest in the decade of its cut, and can grow old again later.
@@ -22,6 +24,7 @@
 - Volume follows straight lines from bare ground through a growth table's points, and stays level after the last. A stand's timber is rounded once, to the nearest whole unit with a half going up, and a stand with none isn't cut.
 - Stands are cut whole. One that's larger than the opening limit is never cut, so the department has to divide it.
 - The decade that's furthest from the goal is helped first. Going over is as much a miss as falling short, so a goal of under half a stand's timber cuts nothing. A decade that can't be helped doesn't hold the others back.
+- A stand that no plan could cut, and a road that leads only to such stands, don't sway the search. The stand still counts as open ground or old forest.
 - Saving road work never takes a decade that met the goal outside the tolerance. Any other decade may move by the tolerance from what it would have had.
 - An existing road may be used even where it crosses a protected stand. A proposed road that crosses one is never built, even in part, and nothing on or beyond it is cut.
 - A proposed road is built in the first decade that needs it. Roads take up no area, and don't separate openings.
@@ -29,5 +32,7 @@
 - The limits cover the plan's own decades, and nothing is held back for the time after them, apart from the old forest.
 - Names have to match exactly, apart from spaces around them. An unknown name or setting is refused. A stand's name can't be blank, have a semicolon, or begin or end with a line break, since `crosses` would lose it or take it for another stand's.
 - Extra CSV columns are ignored, but two kinds of cell are refused, since each may be a second neighbor or crossing. One is a filled cell that has no heading, to the right of `neighbor` or `crosses`. The other names a stand under a heading like theirs, such as `neighbor2` or `also crosses`.
+- No two columns of a file may have the same heading, even if they're extra ones.
+- A file in the folder can't be a link to one outside it.
 - A quoted cell may run over several lines. It's refused if it has the commas to be the end of one row and the start of another, since two stray quotation marks would otherwise hide rows.
 - In CSV output, a name that a spreadsheet would run as a formula gets a `'` before it.

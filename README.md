@@ -9,7 +9,7 @@ Schedules forest stands for harvest over many decades, within the limits that a 
 
 The same files and options give the same plan. The command exits with 0 for a plan, even one that misses the timber goal, 1 if the forest breaks a limit before anything is cut, 2 for bad input, and 3 if output was lost.
 
-At the default of 10,000 rounds, the example takes a second or two, 5,000 stands take about 5 seconds, and 100,000 about 6 minutes. It's much slower if one opening may hold hundreds of stands.
+At the default of 10,000 rounds, the example takes a few seconds, 5,000 stands take 5 to 15 seconds, and 100,000 up to about 15 minutes. If one opening may hold a thousand stands, it can take twenty times as long.
 
 ## The forest's folder
 
@@ -35,6 +35,8 @@ It has five files, like those in [example/](example). Use any units of area, vol
 
 ## How sure it is
 
+The program has no map. Stands touch, and roads cross them, only where the files say so. All that follows depends on those lists being complete.
+
 **Checked on every run.** The search isn't proved. Its schedule goes through a separate check, and if that fails, the program stops without printing a plan. It's **proved** that in any schedule that passes:
 - No protected stand is cut, and no new road on the way out from a cut crosses one.
 - Each stand that's cut has a road, and is old enough.
@@ -48,14 +50,14 @@ It has five files, like those in [example/](example). Use any units of area, vol
 - **Timber.** A stand's timber is its area times the volume on its growth table's line, to the nearest whole unit. A decade's timber counts each of its cuts once. It meets the goal just when it's within the tolerance.
 - **Ground.** Each decade's open ground and old forest are the total areas of the stands that are open or old in it. Its largest opening is a real one, and none is larger.
 - **Road work.** A road has one job in each decade that it carries timber, with the right stands and cost, and no other jobs. A proposed road is built once, in the first of those decades, and never across a protected stand.
-- **Left standing.** The reasons that depend on the stand alone are true: it's protected, has no road, is behind a new road that would cross a protected stand, is too large, is too young or has no timber.
+- **Left standing.** The reasons that depend on the stand alone are true: it's protected, has no road, is behind a new road that would cross a protected stand, is too large, is too young or has no timber. A stand of which any of those is true is always given one of them.
 
 These proofs are about runs that finish, and don't rule out a crash. They stop at the figures and reasons, before those are put in tables and words.
 
 **Only tested:**
-- Reading the text of the files. Random forests are written to them, with shuffled rows and columns and confusing names, and have to be read back the same.
+- Reading the text of the files. Random forests are written to them, with shuffled rows and columns and confusing names, and have to be read back the same. With a second column of neighbors or crossings, or with stray quotation marks, they have to be refused.
 - The tables and messages, including the sums for a decade's road cost and a road's timber. The command is run on random forests' files, and every cell of its four CSV tables is compared with a slow model of the rules. The layout of the text report is checked on one plan that was worked out by hand, and a separate script audits a plan for 4,900 stands.
 - The reasons that depend on the rest of the plan: needed as old forest, too large an opening, or allowed but not chosen. The model tries each stand in each decade.
-- The search: that its schedules pass the check, cut no stand that has no timber, keep the flow steady and save road work. It finds a good plan, which may not be the best one, so a goal that's narrowly missed may be met with another seed or more rounds.
+- The search: that its schedules pass the check, cut no stand that has no timber, keep the flow steady and save road work. It finds a good plan, which may not be the best one, so a goal that's narrowly missed may be met with another seed or more rounds. Try a few seeds before building a road, too: most give the example a road bill of 200,000 to 260,000, but some give over 350,000. Grouping is also weaker where one usable road costs far more than all the others.
 
 [NOTES.md](NOTES.md) has the questions for the council, and the finer rules.
