@@ -1,12 +1,5 @@
 # Notes
 
-## Open questions for the owner
-- **When does regrowth start?** A plan names a decade for each cut, and not a year. So that the limits hold whichever year the crews pick, regrowth is counted from the end of that decade. With 10 years of regrowth, a stand that's cut in decade 1 is open in decades 1 and 2. Counting from the middle would give more timber, but two clearings could then merge on the ground.
-- **What if the forest breaks a limit before anything is cut,** as after a fire, or where old forest is already scarce? The spec allows no exception, so the program names the breach and makes no plan. The council may prefer a plan that doesn't make the breach worse.
-- **Must every available stand be cut?** It's read as "at most once". A stand is left standing if a limit or the steady flow calls for that, and there's no second rotation.
-- **Should files that may be incomplete be refused?** The program has no map, so it can't tell that a neighbor or a crossing is missing. It accepts a stand with no neighbors, a proposed road that crosses nothing, a file that ends early at a row's end, and a stand that's named only under an unrelated heading such as `notes`. Any of these can lead to too large an opening, or a road across a protected stand. It could instead ask for the word "none" wherever there really is none.
-- **With no goal, should the richer decades be held down?** Each decade gets what it can without taking from a leaner one, so a young forest may give 56,000 in its first two decades and 108,000 in the rest. A level flow would leave much of that timber standing. Setting `timber_goal` does that today.
-
 ## Rules that must always hold
 1. A protected stand is never cut.
 2. No new road is built across a protected stand, however far that road is from the cut that needs it.
@@ -19,6 +12,11 @@
 9. Every stand, protected mark, neighbor and crossing in the files' own columns counts, for the stand that it names, or else the files are refused.
 
 ## Other rules
+- A plan names a decade for each cut, and not a year. So that the limits hold whichever year the crews pick, regrowth is counted from the end of that decade. With 10 years of regrowth, a stand that's cut in decade 1 is open in decades 1 and 2.
+- A forest that breaks a limit before anything is cut, as after a fire, gets no plan, and the breach is named. Only the council can change its limits.
+- A stand may be left standing, and there's no second rotation.
+- The lists of neighbors and crossings are trusted to be complete. A stand may have no neighbors, and a proposed road may cross nothing, without the word "none".
+- With no goal, each decade gets what it can without taking from a leaner one. Richer decades aren't held down to the lean ones.
 - Timber, harvest age and old forest go by a stand's age at the start of the decade. A stand isn't old forest in the decade of its cut, and can grow old again later.
 - A stand that's younger than `regrowth_years` today is open ground. Protected stands count as open ground and as old forest like any other.
 - Volume follows straight lines from bare ground through a growth table's points, and stays level after the last. A stand's timber is rounded once, to the nearest whole unit with a half going up, and a stand with none isn't cut.

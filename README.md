@@ -60,4 +60,4 @@ These proofs are about runs that finish, and don't rule out a crash. They stop a
 - The reasons that depend on the rest of the plan: needed as old forest, too large an opening, or allowed but not chosen. The model tries each stand in each decade.
 - The search: that its schedules pass the check, cut no stand that has no timber, keep the flow steady and save road work. It finds a good plan, which may not be the best one, so a goal that's narrowly missed may be met with another seed or more rounds. Try a few seeds before building a road, too: most give the example a road bill of 200,000 to 260,000, but some give over 350,000. Grouping is also weaker where one usable road costs far more than all the others.
 
-[NOTES.md](NOTES.md) has the questions for the council, and the finer rules.
+[NOTES.md](NOTES.md) has the finer rules.
