@@ -23,6 +23,13 @@ if cmp -s plan other; then
   exit 1
 fi
 
+# A lower goal needs no new road. slow/example_roads.py tries more goals and seeds.
+cp -R "$example" lower
+sed 's/30000/25000/' "$example/council.json" > lower/council.json
+"$PROGRAM" lower > lower_plan
+test "$(grep -c ' met ' lower_plan)" = 10
+test "$(grep -c ' build ' lower_plan)" = 0
+
 # A plan that couldn't be written in full isn't taken for a finished one.
 if test -c /dev/full; then
   status=0
