@@ -1,5 +1,7 @@
 // Which proposed roads a plan builds.
-import ./forest { Forest, Stand }
+import random
+import ./forest { Cut, Forest, Stand }
+import ./model { keeps_rules, random_forest, timber_of, way_out }
 import ./plan { Plan }
 import ./planner { make_plan }
 import ./roads { Network, Road, RoadId }
@@ -41,12 +43,14 @@ fn built_by(plan: Plan) -> List<RoadId> {
 
 fn bill_of(plan: Plan) -> Int { road_jobs(plan).sum(job => job.cost) }
 
-fn meets_goal(plan: Plan) -> Bool {
-  council = plan.forest.council
-  goal = council.timber_goal else return false
-  every decade in 0..council.decades {
-    (plan.timber(decade) - goal).abs() * 100 <= goal * council.timber_tolerance_percent
+fn meets_goal(forest: Forest, cuts: [Cut]) -> Bool {
+  goal = forest.council.timber_goal else return false
+  var flow = List.filled(forest.council.decades, 0)
+  for id, cut in cuts {
+    if cut is some(decade) { flow[decade] += timber_of(forest.stands[id], decade) }
   }
+
+  flow.all(timber => (timber - goal).abs() * 100 <= goal * forest.council.timber_tolerance_percent)
 }
 
 fn with_defaults(forest: Forest) -> Plan { make_plan(forest, rounds: 10_000, seed: 1) }
@@ -64,7 +68,7 @@ const valley_timber = [
 
 fn expect_cuts_only_the_first(forest: Forest, count: Size) {
   plan = with_defaults(forest)
-  expect meets_goal(plan)
+  expect meets_goal(forest, plan.cuts)
   expect plan.cuts.map(cut => cut is not none) == List.filled_by(plan.cuts.size, id => id < count)
 }
 
@@ -119,4 +123,99 @@ test "with no goal, a road that gives a higher flow is built, however dear" {
   roads = [existing(none, 4_000), proposed(0, 5_000_000, 8_000)]
   plan = with_defaults(forest_of(1, none, roads, [1_000, 1_000], [0, 1]))
   expect plan.cuts == [0, 0] and built_by(plan) == [1] and bill_of(plan) == 5_012_000
+}
+
+// If a rival schedule meets the goal for less, it needs every road that the plan
+// builds. The rival is judged by the model alone.
+fn expect_no_needless_road(plan: Plan, rival: [Cut]) {
+  forest = plan.forest
+  var jobs = Set<(RoadId, Cut)>()
+  for id, cut in rival {
+    if cut is none { continue }
+    for road in way_out(forest, forest.stands[id].road) { jobs.add((road, cut)) }
+  }
+
+  roads = forest.network.roads
+  used = Set.of(jobs.map(job => job.0))
+  bill =
+    jobs.keys().sum(job => roads[job.0].open_cost) + used.keys().sum(id => roads[id].build_cost)
+  needless = built_by(plan).filter(id => not used.has(id))
+  expect needless == [] or bill >= bill_of(plan)
+}
+
+// Every schedule of two decades that meets the goal and keeps the rules.
+fn good_schedules(forest: Forest, first_cuts: [Cut]) -> List<List<Cut>> {
+  if first_cuts.size == forest.stands.size {
+    is_good = meets_goal(forest, first_cuts) and keeps_rules(forest, first_cuts)
+    return if is_good { [copy first_cuts] } else { [] }
+  }
+
+  choices: List<Cut> = [none, 0, 1]
+  choices.flat_map(cut => good_schedules(forest, first_cuts + [cut]))
+}
+
+// Adds proposed roads that join any earlier one. Some cost less than opening a road, and some far
+// more than all the rest.
+fn with_proposed(take roads: List<Road>, count: Size, edit rng: random.Rng) -> List<Road> {
+  for _ in 0..count {
+    build_cost = rng.between(1, 5) * (rng.choice([1_000, 40_000, 1_000_000]) else 0)
+    roads.push(proposed(rng.below(roads.size), build_cost, rng.between(1_000, 9_000)))
+  }
+
+  roads
+}
+
+test "in a tiny forest, no schedule meets the goal for less without a road that's built" {
+  var rng = random.new(each(0..40))
+  var forest = random_forest(edit rng, 9)
+  forest.network = Network { roads: with_proposed(valley_roads(), 4, edit rng) }
+  for id in 0..9 { forest.stands[id].road = rng.between(1, 6) }
+  forest.council.decades = 2
+  forest.council.timber_goal = rng.between(2_000, 4_000)
+  forest.council.timber_tolerance_percent = 5
+
+  plan = make_plan(forest, rounds: 500, seed: 1) catch _ { return }
+  for rival in good_schedules(forest, []) {
+    expect meets_goal(forest, plan.cuts)
+    expect_no_needless_road(plan, rival)
+  }
+}
+
+// Hides a schedule that just meets the goal in a forest with six proposed roads. It needs up to two
+// of them, and the others lead to spare timber.
+fn expect_hidden_schedule_matched(seed: Int, cuts_per_decade: Size, rounds: Size) {
+  var rng = random.new(seed), timber = List<Int>(), on_road = List<RoadId>(), hidden = List<Cut>()
+  roads = with_proposed(valley_roads(), 6, edit rng)
+  last_needed = rng.between(2, 4)
+  goal = 2_000 * cuts_per_decade
+  for decade in 0..8 {
+    var volumes = List.filled(cuts_per_decade, 2_000)
+    for at in 1..cuts_per_decade {
+      shift = rng.between(-900, 900)
+      volumes[at - 1] += shift
+      volumes[at] -= shift
+    }
+
+    for volume in volumes {
+      timber.append([volume, rng.between(1_000, 3_000)])
+      on_road.append([rng.between(0, last_needed), rng.between(last_needed + 1, 8)])
+      hidden.append([decade, none])
+    }
+  }
+
+  forest = forest_of(8, goal, roads, timber, on_road)
+  expect meets_goal(forest, hidden) and keeps_rules(forest, hidden)
+  plan = make_plan(forest, rounds, seed)
+  expect meets_goal(forest, plan.cuts)
+  expect_no_needless_road(plan, hidden)
+}
+
+test "a small forest builds no road that a cheaper, hidden schedule does without" {
+  set_time_limit(120s)
+  expect_hidden_schedule_matched(each(0..8), cuts_per_decade: 2, rounds: 2_000)
+}
+
+test "a large forest builds no road that a cheaper, hidden schedule does without" {
+  set_time_limit(120s)
+  expect_hidden_schedule_matched(each(0, 1, 2, 3, 23), cuts_per_decade: 14, rounds: 2_000)
 }
