@@ -24,6 +24,7 @@
 - The decade that's furthest from the goal is helped first. Going over is as much a miss as falling short, so a goal of under half a stand's timber cuts nothing. A decade that can't be helped doesn't hold the others back.
 - A stand that no plan could cut, and a road that leads only to such stands, don't sway the search. The stand still counts as open ground or old forest.
 - Saving road work never takes a decade that met the goal outside the tolerance. Any other decade may move by the tolerance from what it would have had.
+- A proposed road is done without if the search finds a cheaper plan that keeps the timber as the line above says, even one that builds other roads. If the bills are equal, the plan with fewer new roads is taken. So a road is built, however dear, where the goal or a higher steady flow needs it, and also where it makes the whole bill smaller.
 - An existing road may be used even where it crosses a protected stand. A proposed road that crosses one is never built, even in part, and nothing on or beyond it is cut.
 - A proposed road is built in the first decade that needs it. Roads take up no area, and don't separate openings.
 - A stand that's left standing gets one reason, which takes the rest of the plan as it is. In a decade where both limits are in the way, old forest is the one that's counted.

@@ -1,6 +1,6 @@
 # harvest
 
-Schedules forest stands for harvest over many decades, within the limits that a council sets. It keeps the flow of timber steady, waits for cut neighbors to regrow, and groups work that needs the same road. It reports each decade's timber, open ground and old forest, then every cut and road job, and why each other stand is left standing.
+Schedules forest stands for harvest over many decades, within the limits that a council sets. It keeps the flow of timber steady, waits for cut neighbors to regrow, groups work that needs the same road, and avoids new roads that the timber doesn't need. It reports each decade's timber, open ground and old forest, then every cut and road job, and why each other stand is left standing.
 
     stet build -o tmp/harvest
     tmp/harvest example                          # the whole report
@@ -9,7 +9,7 @@ Schedules forest stands for harvest over many decades, within the limits that a 
 
 The same files and options give the same plan. The command exits with 0 for a plan, even one that misses the timber goal, 1 if the forest breaks a limit before anything is cut, 2 for bad input, and 3 if output was lost.
 
-At the default of 10,000 rounds, the example takes a few seconds, 5,000 stands take 5 to 15 seconds, and 100,000 up to about 15 minutes. If one opening may hold a thousand stands, it can take twenty times as long.
+At the default of 10,000 rounds, the example takes a few seconds, 5,000 stands take 5 to 20 seconds, and 100,000 up to about 25 minutes. If one opening may hold a thousand stands, it can take twenty times as long.
 
 ## The forest's folder
 
@@ -32,6 +32,14 @@ It has five files, like those in [example/](example). Use any units of area, vol
 | neighbors.csv | `stand` and `neighbor`, for each pair that touch. One direction is enough |
 | growth.csv | `growth_table`, `age`, and the `volume` on one unit of area at that age |
 | roads.csv | `road`, the road that it `joins` (blank at the public highway), `status` (existing or proposed), `build_cost` (paid once), `open_cost` (paid in each decade of use), and the stands that it `crosses`, with `;` between them |
+
+## When a plan builds a road
+
+Timber comes before cost. A road is built, however dear, where the goal needs it or it gives a higher steady flow beyond the tolerance. It's also built where it makes the whole bill smaller.
+
+The search takes away each new road in turn, with those beyond it, and looks for the same timber without it, both on the roads that are left and with cheaper new ones in its place. It keeps a plan that it finds only if the bill is lower, or the same with fewer new roads, and no decade that met the goal now misses it.
+
+So "build" means that the search found no cheaper plan without that road, and not that there is none. It can miss one where the other roads reach only just enough timber, or where the saving is a small part of the bill. The time for these trials is shared among the roads, dearest first, so with more than about 100 new roads, or far fewer rounds, the cheapest may not be tried. Before building a road, try a few seeds and more rounds.
 
 ## How sure it is
 
@@ -58,6 +66,7 @@ These proofs are about runs that finish, and don't rule out a crash. They stop a
 - Reading the text of the files. Random forests are written to them, with shuffled rows and columns and confusing names, and have to be read back the same. With a second column of neighbors or crossings, or with stray quotation marks, they have to be refused.
 - The tables and messages, including the sums for a decade's road cost and a road's timber. The command is run on random forests' files, and every cell of its four CSV tables is compared with a slow model of the rules. The layout of the text report is checked on one plan that was worked out by hand, and a separate script audits a plan for 4,900 stands.
 - The reasons that depend on the rest of the plan: needed as old forest, too large an opening, or allowed but not chosen. The model tries each stand in each decade.
-- The search: that its schedules pass the check, cut no stand that has no timber, keep the flow steady and save road work. It finds a good plan, which may not be the best one, so a goal that's narrowly missed may be met with another seed or more rounds. Try a few seeds before building a road, too: most give the example a road bill of 200,000 to 260,000, but some give over 350,000. Grouping is also weaker where one usable road costs far more than all the others.
+- The search: that its schedules pass the check, cut no stand that has no timber, keep the flow steady and save road work. It finds a good plan, which may not be the best one, so a goal that's narrowly missed may be met with another seed or more rounds. The example's road bill runs from about 160,000 to 260,000 by seed, and a few seeds meet its goal with no new road. Grouping can be weaker where one usable road costs far more than all the others.
+- New roads. Doing without one keeps the timber within the tolerance, and never raises the bill. The roads that are built are compared with every schedule of tiny forests, and with a hidden schedule in forests of 32 and 224 stands. [slow/example_roads.py](slow/example_roads.py) checks that on seeds 1 to 10, the example builds no road at a goal of 22,000, 25,000 or 27,000, and at most one at 30,000.
 
 [NOTES.md](NOTES.md) has the finer rules.

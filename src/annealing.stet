@@ -27,8 +27,8 @@ pub trait Aim {
 const stands_per_try = 4
 const min_tries = 500
 
-// The last round's temperature, as a share of the first's.
-const final_cooling = 0.005
+// The last round's temperature, as a share of the first's. This much leaves a schedule frozen.
+pub const full_cooling = 0.005
 
 // Returns the best schedule that any round ended on, or the draft's own if none was better.
 pub fn improve<A: Aim>(
@@ -36,12 +36,13 @@ pub fn improve<A: Aim>(
   take aim: A,
   rounds: Size,
   edit rng: random.Rng,
+  cooling: F64 = full_cooling,
 ) -> List<Cut> {
   var best = copy draft.cuts, best_rank = aim.rank(draft), move = List<Change>()
   if draft.available.is_empty() { return best }
 
   for round in 0..rounds {
-    temperature = aim.typical_loss() * final_cooling.pow(F64(round + 1) / F64(rounds))
+    temperature = aim.typical_loss() * cooling.pow(F64(round + 1) / F64(rounds))
     for _ in 0..max(draft.available.size / stands_per_try, min_tries) {
       propose(draft, edit rng, edit move)
       if not move.all(

@@ -4,7 +4,7 @@
 import ./forest { Cut, Forest }
 import ./obstacles { obstacle }
 import ./plan { Plan }
-import ./roads { StandId }
+import ./roads { RoadId, StandId }
 import ./units { Area, Decade }
 
 pub data Change { stand: StandId, from: Cut, to: Cut }
@@ -90,6 +90,10 @@ pub fn Draft.best_yield(self, stand: StandId) -> Int {
   best
 }
 
+pub fn Draft.road_to(self, stand: StandId) -> RoadId {
+  @forest.stands[stand].road else panic("an available stand has a road")
+}
+
 // Whether the stand itself allows this, whatever becomes of the others. Ground is never cleared for
 // no timber.
 pub fn Draft.allows(self, stand: StandId, cut: Cut) -> Bool {
@@ -125,6 +129,26 @@ pub fn Draft.limit_against(edit self, move: [Change]) -> Limit? {
   if @try_move(move) is some(broken) { return broken }
   @undo(move)
   none
+}
+
+// Changes to another schedule, which has to keep the limits.
+pub fn Draft.adopt(edit self, cuts: [Cut]) {
+  var move = List<Change>()
+  for stand, to in cuts {
+    if to != @cuts[stand] { move.push(Change { stand, from: @cuts[stand], to }) }
+  }
+
+  if @try_move(move) is not none { panic("the search broke one of the council's limits") }
+}
+
+// Drops the stands' cuts, which can't break a limit, and allows them no others.
+pub fn Draft.withhold(edit self, stands: [StandId]) {
+  for stand in stands {
+    @apply(Change { stand, from: @cuts[stand], to: none })
+    @earliest[stand] = none
+  }
+
+  @available = @available.filter(stand => @earliest[stand] is not none)
 }
 
 fn Draft.undo(edit self, move: [Change]) {

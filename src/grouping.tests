@@ -20,8 +20,8 @@ test "the running costs of roads match costs that are worked out afresh" (seed: 
   forest = random_forest(edit rng, 8)
   var draft = Draft.new(untouched(forest) catch _ { return })
   any_timber = Targets {
-    council: Council { ..forest.council, timber_tolerance_percent: 100 },
     timber: List.filled(forest.council.decades, 1_000_000),
+    tolerance: List.filled(forest.council.decades, 1_000_000),
   }
 
   var aim = CheapRoads.new(draft, any_timber, may_stray: false)

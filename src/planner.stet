@@ -1,6 +1,7 @@
-// Chooses a decade for each stand, in three stages. The first steadies the timber. The second
-// groups work by road, within the council's tolerance for timber. The third steadies the timber
-// again, on just those roads. So the council never has to put a price on timber.
+// Chooses a decade for each stand, in four stages. The first steadies the timber. The second
+// groups work by road, and the third tries doing without each new road, both within the council's
+// tolerance for timber. The fourth steadies the timber again, on just the roads that are left. So
+// the council never has to put a price on timber.
 import random
 import ./annealing { improve }
 import ./draft { Draft }
@@ -8,6 +9,7 @@ import ./flow { Pass, SteadyFlow }
 import ./forest { Cut, Forest }
 import ./grouping { CheapRoads, FlowOnOpenRoads, Targets }
 import ./plan { Breach, Plan, approve, keeps_limits, no_cuts, untouched }
+import ./sparing { spare_roads }
 
 // Fails only if the forest breaks a limit before anything is cut.
 pub fn make_plan(forest: Forest, rounds: Size, seed: Int) -> Plan {
@@ -28,6 +30,8 @@ pub fn make_plan(forest: Forest, rounds: Size, seed: Int) -> Plan {
     cheap_roads = CheapRoads.new(grouped, targets, may_stray)
     grouped = Draft.new(approved(forest, improve(grouped, cheap_roads, rounds, edit rng)))
   }
+
+  grouped = spare_roads(grouped, targets, rounds, edit rng)
 
   for pass in Pass.all {
     flow = FlowOnOpenRoads.new(grouped, targets, pass)
