@@ -39,7 +39,7 @@ Timber comes before cost. A road is built, however dear, where the goal needs it
 
 The search takes away each new road in turn, with those beyond it, and looks for the same timber without it, both on the roads that are left and with cheaper new ones in its place. It keeps a plan that it finds only if the bill is lower, or the same with fewer new roads, and no decade that met the goal now misses it.
 
-So "build" means that the search found no cheaper plan without that road, and not that there is none. It can miss one where the other roads reach only just enough timber, or where the saving is a small part of the bill. The time for these trials is shared among the roads, dearest first, so with more than about 100 new roads, or far fewer rounds, the cheapest may not be tried. Before building a road, try a few seeds and more rounds.
+So "build" means that the search found no cheaper plan without that road, and not that there is none. It can miss one where the other roads reach only just enough timber, or where the saving is a small part of the bill. The time for these trials is shared among the roads, dearest first, so with dozens of new roads, or far fewer rounds, some trials aren't reached. Before building a road, try a few seeds and more rounds.
 
 ## How sure it is
 
