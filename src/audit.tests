@@ -2,7 +2,7 @@
 // headings, and in no particular order.
 import ./files { road_name }
 import ./forest { Council, Cut, Forest }
-import ./model { ground_in, reason_standing, timber_of, way_out }
+import ./model { ground_in, reason_standing, timber_left, timber_of, way_out }
 import ./roads { StandId }
 
 pub type Rows = List<List<Text>>
@@ -53,6 +53,7 @@ pub fn expected_tables(forest: Forest, cuts: [Cut]) -> Tables {
       "{ground.largest_opening}",
       "{ground.old_forest}",
       "{road_cost}",
+      "{timber_left(forest, cuts, decade)}",
     ])
   }
 

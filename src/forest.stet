@@ -3,7 +3,8 @@ import json { Json }
 import ./growth { GrowthTable }
 import ./roads { Network, Road, RoadId, StandId }
 import ./units {
-  AreaLimit, Decade, DecadeCount, Percent, StandArea, TimberGoal, Years, years_per_decade,
+  AreaLimit, Decade, DecadeCount, DecadeStart, Percent, StandArea, TimberGoal, Years,
+  years_per_decade,
 }
 
 pub data Council {
@@ -61,18 +62,28 @@ pub data Forest {
 // of these for each stand.
 pub type Cut = Decade?
 
-// The youngest that the stand can be at any time in the decade. A crew may come as late as the last
-// day of its decade, so regrowth is counted from then.
-pub fn Stand.age_in(self, cut: Cut, decade: Decade) -> Size {
-  if cut is some(cut_decade) and cut_decade <= decade {
-    max(decade - cut_decade - 1, 0) * years_per_decade
+// The stand's age as a decade starts. A crew may come as late as the last day of its decade, so
+// regrowth is counted from then.
+pub fn Stand.age_at(self, cut: Cut, start: DecadeStart) -> Size {
+  if cut is some(cut_decade) and cut_decade < start {
+    (start - cut_decade - 1) * years_per_decade
   } else {
-    @age + decade * years_per_decade
+    @age + start * years_per_decade
   }
 }
 
+// The youngest that the stand can be at any time in the decade.
+pub fn Stand.age_in(self, cut: Cut, decade: Decade) -> Size {
+  if cut == decade { 0 } else { @age_at(cut, decade) }
+}
+
+// The timber that the stand holds as a decade starts.
+pub fn Stand.timber_at(self, cut: Cut, start: DecadeStart) -> Int {
+  @growth.timber(@area, @age_at(cut, start))
+}
+
 // The timber from cutting the stand at the start of the decade.
-pub fn Stand.timber_in(self, decade: Decade) -> Int { @growth.timber(@area, @age_in(none, decade)) }
+pub fn Stand.timber_in(self, decade: Decade) -> Int { @timber_at(none, decade) }
 
 pub fn Council.is_open(self, stand: Stand, cut: Cut, decade: Decade) -> Bool {
   stand.age_in(cut, decade) < @regrowth_years

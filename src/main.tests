@@ -43,10 +43,10 @@ test "two neighbors are cut far enough apart, and the protected stand isn't" wit
     }
 
     expect run_command("f --rounds 3 --csv decades").stdout.lines() == [
-      "decade,timber,goal,open_ground,largest_opening,old_forest,road_cost",
-      "1,800,none,10.00,10.00,8.00,55",
-      "2,0,none,10.00,10.00,8.00,0",
-      "3,650,none,10.00,10.00,8.00,5",
+      "decade,timber,goal,open_ground,largest_opening,old_forest,road_cost,timber_left",
+      "1,800,none,10.00,10.00,8.00,55,1350",
+      "2,0,none,10.00,10.00,8.00,0,1550",
+      "3,650,none,10.00,10.00,8.00,5,1000",
     ]
     expect run_command("f --rounds 3").stdout.ends_with("\nC      8.00  protected\n")
   })

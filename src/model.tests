@@ -97,6 +97,16 @@ fn youngest(stand: Stand, cut: Cut, decade: Int) -> Int {
   lowest
 }
 
+// A stand's age after this many decades, if its crew comes on the last day that it may.
+fn age_after(stand: Stand, cut: Cut, decades: Int) -> Int {
+  var age: Int = stand.age
+  for year in 0..decades * 10 {
+    age = if year % 10 == 9 and cut == year / 10 { 0 } else { age + 1 }
+  }
+
+  age
+}
+
 pub data Ground { open: Area = 0, largest_opening: Area = 0, old_forest: Area = 0 }
 
 pub fn ground_in(forest: Forest, cuts: [Cut], decade: Int) -> Ground {
@@ -125,8 +135,19 @@ pub fn ground_in(forest: Forest, cuts: [Cut], decade: Int) -> Ground {
 }
 
 // The timber from cutting the stand in the decade.
-pub fn timber_of(stand: Stand, decade: Int) -> Int {
-  age = stand.age + 10 * decade
+pub fn timber_of(stand: Stand, decade: Int) -> Int { volume(stand, stand.age + 10 * decade) }
+
+// What cutting every stand would give once the decade is over.
+pub fn timber_left(forest: Forest, cuts: [Cut], decade: Int) -> Int {
+  var total = 0
+  for id, stand in forest.stands {
+    total += volume(stand, age_after(stand, cuts[id], decade + 1))
+  }
+
+  total
+}
+
+fn volume(stand: Stand, age: Int) -> Int {
   points = stand.growth.points
   before = points.last_where(point => point.age <= age) else GrowthPoint { age: 0, stocking: 0 }
   after = points.first_where(point => point.age > age) else GrowthPoint { ..before, age: age + 1 }

@@ -84,6 +84,22 @@ fn old_forest_area(forest: Forest, cuts: [Cut], decade: Decade) -> Area {
   total
 }
 
+// What cutting every stand would give at the start of the next decade.
+spec fn timber_left_in(forest: Forest, cuts: [Cut], decade: Decade) -> Int {
+  require cuts.size == forest.stands.size
+
+  range_list(0, cuts.size).sum(id => forest.stands[id].timber_at(cuts[id], decade + 1))
+}
+
+fn total_timber_left(forest: Forest, cuts: [Cut], decade: Decade) -> Int {
+  require cuts.size == forest.stands.size
+  claim result == timber_left_in(forest, cuts, decade)
+
+  var total = 0
+  for id, stand in forest.stands { total += stand.timber_at(cuts[id], decade + 1) }
+  total
+}
+
 // Fails with the first rule that the schedule breaks.
 pub fn approve(forest: Forest, cuts: [Cut]) -> Plan {
   require cuts.size == forest.stands.size
@@ -197,6 +213,12 @@ pub fn Plan.timber(self, decade: Decade) -> Int {
   })
 
   @stands_cut_in(decade).sum(id => @forest.stands[id].timber_in(decade))
+}
+
+pub fn Plan.timber_left(self, decade: Decade) -> Int {
+  claim result == timber_left_in(@forest, @cuts, decade)
+
+  total_timber_left(@forest, @cuts, decade)
 }
 
 pub fn Plan.road_to(self, stand: StandId) -> RoadId {

@@ -47,6 +47,13 @@ test "each decade's figures follow from the cuts" {
   expect List.filled_by(4, decade => plan.timber(decade)) == [0, 800, 1000, 0]
   expect List.filled_by(4, decade => plan.open_ground(decade)) == [10, 10, 20, 10]
   expect List.filled_by(4, decade => plan.old_forest(decade)) == [10, 20, 10, 10]
+  expect List.filled_by(4, decade => plan.timber_left(decade)) == [2950, 2250, 1450, 1750]
+}
+
+test "the timber left is known after the longest plan" {
+  var forest = row_of([90, 90])
+  forest.council.decades = 100
+  expect approve(forest, [99, 97]).timber_left(99) == 200
 }
 
 test "each decade's timber is the model's" (seed: u32) {

@@ -74,6 +74,7 @@ fn decades_table(plan: Plan) -> Table {
       ("largest opening", :right),
       ("old forest", :right),
       ("road cost", :right),
+      ("timber left", :right),
     ],
   }
 
@@ -89,6 +90,7 @@ fn decades_table(plan: Plan) -> Table {
       "{largest_opening(plan.forest, plan.cuts, decade).area}",
       "{plan.old_forest(decade)}",
       "{road_cost}",
+      "{plan.timber_left(decade)}",
     ])
   }
 

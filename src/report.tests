@@ -18,11 +18,11 @@ test "the whole report, for a plan that was worked out by hand" {
     Timber goal: 790 a decade, give or take 2%
 
     Decades
-    decade  timber  goal          open ground  largest opening  old forest  road cost
-         1       0  short by 790         0.00             0.00       10.00          0
-         2     800  met                 10.00            10.00       20.00         10
-         3    1800  over by 1010        30.00            20.00       10.00        520
-         4       0  short by 790        20.00            10.00       10.00          0
+    decade  timber  goal          open ground  largest opening  old forest  road cost  timber left
+         1       0  short by 790         0.00             0.00       10.00          0         3500
+         2     800  met                 10.00            10.00       20.00         10         2800
+         3    1800  over by 1010        30.00            20.00       10.00        520         1100
+         4       0  short by 790        20.00            10.00       10.00          0         1400
 
     Harvests
     decade  road  stand   area  age  timber

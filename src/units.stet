@@ -9,6 +9,9 @@ pub type DecadeCount = Int where 1 <= it <= 100
 // A planning period. The first is 0 here, and 1 wherever a person reads it.
 pub type Decade = Int where 0 <= it < 100
 
+// A decade's first day, or the day after the last decade.
+pub type DecadeStart = Int where 0 <= it <= 100
+
 pub type Area = Decimal(2)
 pub type StandArea = Area where 0.01 <= it <= 1_000_000
 pub type AreaLimit = Area where 0 <= it <= 1_000_000_000

@@ -118,6 +118,8 @@ def audit(stands, roads, borders):
         assert float(row["largest_opening"]) == max(openings) <= COUNCIL["max_opening_area"], row
         assert float(row["old_forest"]) == old >= COUNCIL["min_old_forest_area"], row
         ages = {name: 0 if name in cut else age + 10 for name, age in ages.items()}
+        left = sum(stands[name].area * 5 * min(age, 150) for name, age in ages.items())
+        assert int(row["timber_left"]) == left, row
 
 
 forest = make_forest()
