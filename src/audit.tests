@@ -102,5 +102,10 @@ pub fn expected_refusal(forest: Forest) -> (Text, Text)? {
     }
   }
 
-  none
+  left = timber_left(forest, uncut, council.decades - 1)
+  if left >= council.min_timber_left { return none }
+  (
+    "harvest: no plan: even if nothing is cut, the timber left is {left}, ",
+    "and {council.min_timber_left} is required\n",
+  )
 }

@@ -3,7 +3,7 @@
 // code.
 import ./forest { Cut, Forest }
 import ./obstacles { obstacle }
-import ./plan { Plan }
+import ./plan { Plan, no_cuts }
 import ./roads { RoadId, StandId }
 import ./units { Area, Decade }
 
@@ -35,6 +35,9 @@ pub type Draft {
   pub readonly timber: List<Int>,
   old_forest: List<Area>,
   open_ground: List<Area>,
+
+  // After the last decade.
+  timber_left: Int,
 
   // The timber that each stand would give in each decade, with a row for each stand.
   yields: List<Int>,
@@ -69,6 +72,7 @@ pub fn Draft.new(plan: Plan) -> Draft {
     timber: List.filled_by(decades, decade => plan.timber(decade)),
     old_forest: List.filled_by(decades, decade => plan.old_forest(decade)),
     open_ground: List.filled_by(decades, decade => plan.open_ground(decade)),
+    timber_left: plan.timber_left(decades - 1),
     yields,
     neighbors,
     is_in_opening: List.filled(forest.stands.size, false),
@@ -112,8 +116,8 @@ pub fn Draft.timber_after(self, move: [Change], decade: Decade) -> Int {
   timber
 }
 
-// A limit that a move would break.
-pub type Limit = old_forest | opening
+// A limit that a move would break. If it would break several, the first of these is named.
+pub type Limit = old_forest | opening | timber_left
 
 // Makes all of the changes, which are to different stands, or else returns the limit that's in the
 // way and makes none.
@@ -141,7 +145,7 @@ pub fn Draft.adopt(edit self, cuts: [Cut]) {
   if @try_move(move) is not none { panic("the search broke one of the council's limits") }
 }
 
-// Drops the stands' cuts, which can't break a limit, and allows them no others.
+// Drops the stands' cuts, and allows them no others.
 pub fn Draft.withhold(edit self, stands: [StandId]) {
   for stand in stands {
     @apply(Change { stand, from: @cuts[stand], to: none })
@@ -149,6 +153,10 @@ pub fn Draft.withhold(edit self, stands: [StandId]) {
   }
 
   @available = @available.filter(stand => @earliest[stand] is not none)
+
+  // Where a growth table falls with age, the other cuts may have relied on the regrowth from these.
+  // The uncut forest leaves enough, or it would have had no plan.
+  if @timber_left < @forest.council.min_timber_left { @adopt(no_cuts(@forest)) }
 }
 
 fn Draft.undo(edit self, move: [Change]) {
@@ -164,6 +172,8 @@ fn Draft.apply(edit self, change: Change) {
 
   council = @forest.council
   stand = @forest.stands[change.stand]
+  @timber_left += stand.timber_at(change.to, council.decades)
+    - stand.timber_at(change.from, council.decades)
   for decade in 0..council.decades {
     if council.is_old(stand, change.from, decade) { @old_forest[decade] -= stand.area }
     if council.is_old(stand, change.to, decade) { @old_forest[decade] += stand.area }
@@ -184,7 +194,7 @@ fn Draft.broken_limit(edit self, move: [Change]) -> Limit? {
     }
   }
 
-  none
+  if @timber_left < @forest.council.min_timber_left { :timber_left } else { none }
 }
 
 fn Draft.is_open(self, stand: StandId, decade: Decade) -> Bool {

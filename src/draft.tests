@@ -1,5 +1,6 @@
 import random
-import ./model { ground_in, keeps_rules, random_cut, random_forest }
+import ./growth { GrowthPoint, GrowthTable }
+import ./model { any_forest, ground_in, keeps_rules, random_cut, timber_left }
 import ./openings { largest_opening }
 import ./plan { approve, untouched }
 import ./samples { row_of }
@@ -22,6 +23,22 @@ test "one old stand can be cut in place of another" {
   expect draft.try_move([cutting(1, 3), cutting(0, 0).undone()]) is none
 }
 
+test "withholding a stand whose regrowth was relied on still leaves the timber" {
+  // The first stand has 300 at the end if it's cut at once, and nothing if it isn't.
+  var forest = row_of([90, 90])
+  points: List<GrowthPoint> = [
+    GrowthPoint { age: 100, stocking: 100 },
+    GrowthPoint { age: 110, stocking: 0 },
+  ]
+  forest.stands[0].growth = Frozen.of(GrowthTable { points })
+  forest.council.min_timber_left = 600
+  var draft = Draft.new(approve(forest, [0, 0]))
+  expect draft.try_move([cutting(0, 0).undone()]) == :timber_left
+
+  draft.withhold([0])
+  expect draft.cuts[0] is none and keeps_rules(forest, draft.cuts)
+}
+
 test "a stand is available from the decade that it's old enough" {
   var forest = row_of([60, 45, 29, 90])
   forest.stands[3].is_protected = true
@@ -31,7 +48,7 @@ test "a stand is available from the decade that it's old enough" {
 
 test "a draft, the final check and the model agree on every move" (seed: u32) {
   var rng = random.new(seed)
-  forest = random_forest(edit rng, 8)
+  forest = any_forest(edit rng, 8)
   start = untouched(forest) catch _ {
     expect not keeps_rules(forest, [none; 8])
     return
@@ -54,6 +71,7 @@ test "a draft, the final check and the model agree on every move" (seed: u32) {
   }
 
   end = approve(forest, draft.cuts)
+  expect draft.timber_left == timber_left(forest, end.cuts, forest.council.decades - 1)
   for decade in 0..forest.council.decades {
     ground = ground_in(forest, end.cuts, decade)
     expect end.open_ground(decade) == ground.open and end.old_forest(decade) == ground.old_forest

@@ -3,7 +3,7 @@ import json { Json }
 import ./growth { GrowthTable }
 import ./roads { Network, Road, RoadId, StandId }
 import ./units {
-  AreaLimit, Decade, DecadeCount, DecadeStart, Percent, StandArea, TimberGoal, Years,
+  AreaLimit, Decade, DecadeCount, DecadeStart, Percent, StandArea, TimberGoal, Volume, Years,
   years_per_decade,
 }
 
@@ -16,6 +16,7 @@ pub data Council {
   min_harvest_age: Years,
   timber_goal: TimberGoal?,  // For each decade. Without one, a plan seeks the highest steady flow.
   timber_tolerance_percent: Percent = 2,
+  min_timber_left: Volume = 0,  // After the last decade.
 }
   where regrowth_years >= 1, "regrowth_years must be at least 1",
     old_forest_age >= regrowth_years, "old_forest_age must be at least regrowth_years"

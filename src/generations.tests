@@ -55,3 +55,34 @@ test "young, protected and roadless stands count as timber left" with scenarios 
     "4,0,short by 2000,0.00,0.00,0.00,0,5889",
   ])
 }
+
+test "each limit is the reason for leaving one stand" with scenarios {
+  case = Case {
+    settings: `"old_forest_age": 150, "min_old_forest_area": 30, "min_harvest_age": 20, `
+      + `"decades": 1, "min_timber_left": 41100`,
+    stands: "A,10,100,fir,River,no\nB,20,100,fir,River,no\nC,30,200,fir,River,no\n"
+      + "D,16,100,fir,River,no\nBurn,30,0,fir,River,yes\n",
+    neighbors: "D,Burn\n",
+  }
+
+  case.expect_table("standing", [
+    "stand,area,reason",
+    "B,20.00,needed for the timber left",
+    "C,30.00,needed as old forest",
+    "D,16.00,would make too large an opening",
+    "Burn,30.00,protected",
+  ])
+}
+
+test "a forest that would leave too little even if it's uncut gets no plan" with scenarios {
+  case = Case {
+    settings: no_old_forest + `, "decades": 2, "min_timber_left": 3501`,
+    stands: "A,10,30,fir,River,no\n",
+  }
+
+  case.expect_result("", CommandResult {
+    exit_code: 1,
+    stderr: "harvest: no plan: even if nothing is cut, the timber left is 3500, "
+      + "and 3501 is required\n",
+  })
+}

@@ -245,6 +245,12 @@ test "a number outside its range is refused" {
     == "regrowth_years must be at least 1"
 }
 
+test "a bad min_timber_left is refused by name" {
+  value = each("-1", "2.5", `"9"`, "true", "null", "9223372036854775808")
+  expect complaint(:council, `"decades": 4`, `"decades": 4, "min_timber_left": ` + value)
+    .starts_with(`"min_timber_left": `)
+}
+
 test "a misspelled setting is refused" {
   expect complaint(:council, `"decades": 4`, `"decades": 4, "timber_gaol": 9`)
     == "line 2: timber_gaol isn't allowed here. Did you mean timber_goal?"

@@ -52,11 +52,7 @@ fn main() -> u8 {
   }
 
   plan = make_plan(forest, options.rounds, options.seed) catch breach {
-    reason = report.breach_text(forest, breach)
-    return report_error(
-      exit_no_plan,
-      "no plan can keep the limits: even if nothing is cut, {reason}",
-    )
+    return report_error(exit_no_plan, report.refusal_text(forest, breach))
   }
 
   text = if options.csv is some(section) {

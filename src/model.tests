@@ -49,7 +49,7 @@ pub fn random_forest(edit rng: random.Rng, size: Size) -> Forest {
 }
 
 // A random forest with less tidy numbers. Its areas have hundredths, and its stands share a few
-// growth tables, which may fall as well as rise.
+// growth tables, which may fall as well as rise. Its council may require timber to be left.
 pub fn uneven_forest(edit rng: random.Rng, size: Size) -> Forest {
   var forest = random_forest(edit rng, size)
   tables = List.filled_by(3, _ => Frozen.of(random_table(edit rng)))
@@ -58,7 +58,17 @@ pub fn uneven_forest(edit rng: random.Rng, size: Size) -> Forest {
     forest.stands[id].growth = tables[rng.below(tables.size)]
   }
 
+  if rng.chance(0.6) {
+    uncut = timber_left(forest, List.filled(size, none), forest.council.decades - 1)
+    forest.council.min_timber_left = uncut * rng.between(50, 103) / 100
+  }
+
   forest
+}
+
+// A random forest of either kind.
+pub fn any_forest(edit rng: random.Rng, size: Size) -> Forest {
+  if rng.chance(0.5) { random_forest(edit rng, size) } else { uneven_forest(edit rng, size) }
 }
 
 fn random_table(edit rng: random.Rng) -> GrowthTable {
@@ -186,7 +196,7 @@ pub fn keeps_rules(forest: Forest, cuts: [Cut]) -> Bool {
     if ground.old_forest < council.min_old_forest_area { return false }
   }
 
-  true
+  timber_left(forest, cuts, council.decades - 1) >= council.min_timber_left
 }
 
 // What the report should say of a stand that isn't cut, found by trying it in each decade.
@@ -212,20 +222,25 @@ pub fn reason_standing(forest: Forest, cuts: [Cut], id: StandId) -> Text {
   worth_cutting = old_enough.filter(decade => timber_of(stand, decade) > 0)
   if worth_cutting.is_empty() { return "no timber" }
 
-  var trial = copy cuts, short_of_old_forest = 0
+  var trial = copy cuts, is_in_the_way = [false; 3]
   for cut in worth_cutting {
     trial[id] = cut
     if keeps_rules(forest, trial) { return "allowed, but not chosen" }
-    if decades.any(
-      decade => ground_in(forest, trial, decade).old_forest < council.min_old_forest_area
-    ) {
-      short_of_old_forest += 1
+    grounds = decades.map(decade => ground_in(forest, trial, decade))
+    if grounds.any(ground => ground.old_forest < council.min_old_forest_area) {
+      is_in_the_way[0] = true
+    } else if grounds.any(ground => ground.largest_opening > council.max_opening_area) {
+      is_in_the_way[1] = true
+    } else {
+      is_in_the_way[2] = true
     }
   }
 
-  if short_of_old_forest == worth_cutting.size { return "needed as old forest" }
-  if short_of_old_forest == 0 { return "would make too large an opening" }
-  "needed as old forest, or would make too large an opening"
+  var reasons = List<Text>()
+  if is_in_the_way[0] { reasons.push("needed as old forest") }
+  if is_in_the_way[1] { reasons.push("would make too large an opening") }
+  if is_in_the_way[2] { reasons.push("needed for the timber left") }
+  reasons.join(", or ")
 }
 
 pub fn random_cut(edit rng: random.Rng, forest: Forest) -> Cut {

@@ -18,11 +18,13 @@ pub type Plan { pub readonly forest: Forest, pub readonly cuts: List<Cut> }
   claim every decade in 0..@forest.council.decades {
     old_forest_units(@forest, @cuts, decade) >= @forest.council.min_old_forest_area.units
   }
+  claim leaves_enough_timber(@forest, @cuts)
 
 pub type Breach =
   | cut_not_allowed(stand: StandId)
   | opening_too_large(decade: Decade, opening: Opening)
   | too_little_old_forest(decade: Decade, area: Area)
+  | too_little_timber_left(timber: Int)
 
 // Whether the schedule really breaks a rule in this way.
 pub spec fn Breach.is_true_of(self, forest: Forest, cuts: [Cut]) -> Bool {
@@ -36,10 +38,23 @@ pub spec fn Breach.is_true_of(self, forest: Forest, cuts: [Cut]) -> Bool {
     :too_little_old_forest(decade, area) => decade < council.decades
       and area.units == old_forest_units(forest, cuts, decade)
       and area < council.min_old_forest_area
+    :too_little_timber_left(timber) => keeps_other_limits(forest, cuts)
+      and timber == timber_left_in(forest, cuts, council.decades - 1)
+      and timber < council.min_timber_left
   }
 }
 
 pub spec fn keeps_limits(forest: Forest, cuts: [Cut]) -> Bool {
+  keeps_other_limits(forest, cuts) and leaves_enough_timber(forest, cuts)
+}
+
+spec fn leaves_enough_timber(forest: Forest, cuts: [Cut]) -> Bool {
+  cuts.size == forest.stands.size
+    and timber_left_in(forest, cuts, forest.council.decades - 1) >= forest.council.min_timber_left
+}
+
+// All but the timber left, which is the one limit that a cut may help with.
+spec fn keeps_other_limits(forest: Forest, cuts: [Cut]) -> Bool {
   cuts.size == forest.stands.size
     and (every id, stand in forest.stands { allows_cut(forest, stand, cuts[id]) })
     and every decade in 0..forest.council.decades {
@@ -125,6 +140,9 @@ pub fn approve(forest: Forest, cuts: [Cut]) -> Plan {
     }
   }
 
+  timber_left = total_timber_left(forest, cuts, council.decades - 1)
+  if timber_left < council.min_timber_left { fail Breach.too_little_timber_left(timber_left) }
+
   Plan { forest, cuts }
 }
 
@@ -133,13 +151,14 @@ pub fn untouched(forest: Forest) -> Plan {
   claim if succeeds { identical(result.forest, forest) }
   claim if fails Breach(breach) { breach.is_true_of(forest, no_cuts(forest)) }
 
-  // The department is never refused a plan that it could have had.
-  claim if fails {
+  // The department is never refused a plan that it could have had, except over the timber left.
+  // Where a growth table falls with age, a cut might have raised that.
+  claim if fails Breach(breach) and breach is not :too_little_timber_left(_) {
     every cuts: List<Cut> { not keeps_limits(forest, cuts) }
   }
 
   prove every cuts: List<Cut> {
-    if keeps_limits(forest, cuts) { keeps_limits(forest, no_cuts(forest)) }
+    if keeps_limits(forest, cuts) { keeps_other_limits(forest, no_cuts(forest)) }
   } by {
     cutting_never_helps(forest, cuts, no_cuts(forest))
   }
@@ -156,7 +175,7 @@ pub fn no_cuts(forest: Forest) -> List<Cut> {
 // A cut only makes a stand younger, so it can't close an opening or add to the old forest.
 proof fn cutting_never_helps(forest: Forest, cuts: [Cut], uncut: [Cut]) {
   require keeps_limits(forest, cuts), uncut.size == cuts.size, every cut in uncut { cut is none }
-  claim keeps_limits(forest, uncut)
+  claim keeps_other_limits(forest, uncut)
 
   prove every decade in 0..forest.council.decades {
     old_forest_units(forest, cuts, decade) <= old_forest_units(forest, uncut, decade)
@@ -217,6 +236,7 @@ pub fn Plan.timber(self, decade: Decade) -> Int {
 
 pub fn Plan.timber_left(self, decade: Decade) -> Int {
   claim result == timber_left_in(@forest, @cuts, decade)
+  claim if decade == @forest.council.decades - 1 { result >= @forest.council.min_timber_left }
 
   total_timber_left(@forest, @cuts, decade)
 }

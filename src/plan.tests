@@ -38,6 +38,25 @@ test "old forest can be cut only once other forest has grown old in its place" {
   expect approve(forest, [2, none]).old_forest(each(0..4)) == 10
 }
 
+test "the timber left may fall to the limit in the last decade, and below it earlier" {
+  var forest = row_of([90, 90])
+  forest.council.min_timber_left = 1_300
+  plan = approve(forest, [0, none])
+  expect plan.timber_left(0) == 1_000 and plan.timber_left(3) == 1_300
+
+  forest.council.min_timber_left = 1_301
+  expect approve(forest, [0, none]) fails :too_little_timber_left(1_300)
+}
+
+test "an uncut forest's other breaches are named before its timber left" {
+  var forest = row_of([90])
+  forest.council.min_timber_left = 1_001
+  expect untouched(forest) fails :too_little_timber_left(1_000)
+
+  forest.council.min_old_forest_area = 1
+  expect untouched(forest) fails :too_little_old_forest(0, _)
+}
+
 test "a forest can break a limit before anything is cut" {
   expect untouched(row_of([1, 2, 3])) fails :opening_too_large(0, _)
 }

@@ -15,7 +15,7 @@ import ./sparing { spare_roads }
 pub fn make_plan(forest: Forest, rounds: Size, seed: Int) -> Plan {
   claim if succeeds { identical(result.forest, forest) }
   claim if fails Breach(breach) { breach.is_true_of(forest, no_cuts(forest)) }
-  claim if fails {
+  claim if fails Breach(breach) and breach is not :too_little_timber_left(_) {
     every cuts: List<Cut> { not keeps_limits(forest, cuts) }
   }
 

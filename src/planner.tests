@@ -1,6 +1,6 @@
 import ./forest { Stand }
 import ./growth { GrowthPoint, GrowthTable }
-import ./model { keeps_rules, random_forest, timber_of }
+import ./model { any_forest, keeps_rules, random_forest, timber_of }
 import ./roads { Network, Road }
 import ./roadwork { road_jobs }
 import ./samples { existing_road, proposed_road, row_of, square_of, stand_aged }
@@ -52,6 +52,16 @@ test "old forest is kept even though the goal is missed" {
   expect plan.flow() == [1_000; 4] and plan.old_forest(3) == 40
 }
 
+test "the timber is left even though the goal is missed" {
+  var forest = row_of([100; 8])
+  forest.council.timber_goal = 2_000
+
+  // Four stands that are never cut, and four that have had 30, 20, 10 and no years to regrow.
+  forest.council.min_timber_left = 4_600
+  plan = planned(forest)
+  expect plan.flow() == [1_000; 4] and plan.timber_left(3) == 4_600
+}
+
 test "a forest with fewer stands than decades is still harvested" {
   expect planned(row_of([100, 100])).flow().sorted() == [0, 0, 1_000, 1_000]
 }
@@ -77,7 +87,7 @@ test "a plan keeps the model's rules, and is refused only if cutting nothing bre
   seed: u32,
 ) {
   var rng = random.new(seed)
-  forest = random_forest(edit rng, 10)
+  forest = any_forest(edit rng, 10)
   plan = make_plan(forest, rounds: 2, seed: seed) catch _ {
     expect not keeps_rules(forest, [none; 10])
     return
@@ -151,7 +161,7 @@ test "no road is built if the goal can be met without it" {
 
 test "grouping never raises the cost of roads, or moves timber past the tolerance" (seed: u32) {
   var rng = random.new(seed)
-  forest = random_forest(edit rng, 14)
+  forest = any_forest(edit rng, 14)
   uncut = untouched(forest) catch _ { return }
   rng = random.new(seed)
   steady = steadied(uncut, 2, edit rng)

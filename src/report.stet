@@ -1,7 +1,7 @@
 // The tables that describe a plan, as text for reading or as CSV.
 import csv
 import unicode { Align }
-import ./draft { Draft }
+import ./draft { Draft, Limit }
 import ./forest { Barrier, Council, Forest }
 import ./openings { largest_opening }
 import ./plan { Breach, Plan }
@@ -47,12 +47,17 @@ fn limits_text(council: Council) -> Text {
     "as much as can be kept steady"
   }
 
-  """
+  var text = """
     Openings: at most {council.max_opening_area} each
     Old forest: at least {council.min_old_forest_area}
     Timber goal: {timber}
 
     """
+  if council.min_timber_left > 0 {
+    text.add("Timber left: at least {council.min_timber_left}\n")
+  }
+
+  text
 }
 
 fn table_for(plan: Plan, section: Section) -> Table {
@@ -179,11 +184,15 @@ fn reason_text(forest: Forest, reason: Reason) -> Text {
     :obstacle(:too_large) => "larger than an opening may be"
     :obstacle(:too_young) => "too young"
     :obstacle(:no_timber) => "no timber"
-    :limit(:old_forest) => "needed as old forest"
-    :limit(:opening) => "would make too large an opening"
-    :either_limit => "needed as old forest, or would make too large an opening"
+    :limits(limits) => limits.map(limit => limit_text(limit)).join(", or ")
     :not_chosen => "allowed, but not chosen"
   }
+}
+
+table limit_text(limit: Limit) -> Str {
+  :old_forest  => "needed as old forest"
+  :opening     => "would make too large an opening"
+  :timber_left => "needed for the timber left"
 }
 
 fn barrier_text(forest: Forest, barrier: Barrier) -> Text {
@@ -194,7 +203,19 @@ fn barrier_text(forest: Forest, barrier: Barrier) -> Text {
   }
 }
 
-pub fn breach_text(forest: Forest, breach: Breach) -> Text {
+// Why a forest that has this breach with nothing cut gets no plan.
+pub fn refusal_text(forest: Forest, breach: Breach) -> Text {
+  // Some schedule might leave more timber, so that refusal doesn't say that none can.
+  verdict = if breach is :too_little_timber_left(_) {
+    "no plan"
+  } else {
+    "no plan can keep the limits"
+  }
+
+  "{verdict}: even if nothing is cut, {breach_text(forest, breach)}"
+}
+
+fn breach_text(forest: Forest, breach: Breach) -> Text {
   council = forest.council
   match breach {
     :cut_not_allowed(id) => "stand {forest.stands[id].name} may not be cut"
@@ -205,5 +226,7 @@ pub fn breach_text(forest: Forest, breach: Breach) -> Text {
     }
     :too_little_old_forest(decade, area) =>
       "decade {decade + 1} has {area} of old forest, and {council.min_old_forest_area} is required"
+    :too_little_timber_left(timber) =>
+      "the timber left is {timber}, and {council.min_timber_left} is required"
   }
 }

@@ -83,6 +83,20 @@ test "one limit may be in the way at first, and the other later" {
     == "needed as old forest, or would make too large an opening"
 }
 
+test "three limits may each be in the way in their own decade" {
+  var forest = row_of([90, 200, 90, 140])
+  forest.council.min_old_forest_area = 10
+  forest.council.min_timber_left = 2_600
+  expect reasons(approve(forest, [0, none, 0, none]))[0]
+    == "needed as old forest, or would make too large an opening, or needed for the timber left"
+}
+
+test "the timber that has to be left is given after the goal" {
+  var forest = row_of([90])
+  forest.council.min_timber_left = 1
+  expect as_text(untouched(forest)).contains("kept steady\nTimber left: at least 1\n\nDecades\n")
+}
+
 // Checks the reasons in a random plan, and returns them.
 fn checked_reasons(seed: Int) -> List<Text> {
   var rng = random.new(seed), expected = List<Text>()
@@ -97,7 +111,7 @@ fn checked_reasons(seed: Int) -> List<Text> {
 
 test "each stand's reason is the model's" (seed: u32) { _ = checked_reasons(seed) }
 
-test "the random plans reach all ten reasons" {
+test "the random plans reach every reason, and every pair of limits" {
   var seen = Set<Text>()
   for seed in 0..300 {
     for reason in checked_reasons(seed) {
@@ -105,7 +119,7 @@ test "the random plans reach all ten reasons" {
     }
   }
 
-  expect seen.size == 10
+  expect seen.count(reason => reason.count(", or ") < 2) == 13
 }
 
 test "a name can't break a CSV, or run as a formula" {

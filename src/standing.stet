@@ -5,8 +5,7 @@ import ./roads { StandId }
 
 pub type Reason =
   | obstacle(Obstacle)
-  | limit(Limit)  // This limit is in the way in every decade that the stand could be cut in.
-  | either_limit  // One or the other is.
+  | limits(List<Limit>)  // One of these is in the way in each decade that it could be cut in.
   | not_chosen
 
 // Tries adding the stand to each decade, to see what's in the way. The draft ends as it began.
@@ -26,5 +25,5 @@ pub fn why_standing(edit draft: Draft, id: StandId) -> Reason {
     limits.add(limit)
   }
 
-  if limits.keys() is [only] { :limit(only) } else { :either_limit }
+  :limits(Limit.all.filter(limit => limits.has(limit)))
 }

@@ -21,5 +21,6 @@ pub type Stocking = Decimal(2)
 pub type TableStocking = Stocking where 0 <= it <= 1_000_000
 
 pub type TimberGoal = Int where 1 <= it <= 1_000_000_000_000
+pub type Volume = Int where it >= 0
 pub type Cost = Int where 0 <= it <= 1_000_000_000_000
 pub type Percent = Int where 0 <= it <= 100
