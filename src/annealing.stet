@@ -1,8 +1,8 @@
 // Improves a draft by simulated annealing. It tries small random moves, and takes those that help.
 // Early on it also takes some that don't, so that it can find its way out of a dead end.
 import random
+import ./decade_set { DecadeSet, no_decades }
 import ./draft { Change, Draft }
-import ./forest { Cut }
 import ./roads { StandId }
 
 // What a search is after.
@@ -37,7 +37,7 @@ pub fn improve<A: Aim>(
   rounds: Size,
   edit rng: random.Rng,
   cooling: F64 = full_cooling,
-) -> List<Cut> {
+) -> List<DecadeSet> {
   var best = copy draft.cuts, best_rank = aim.rank(draft), move = List<Change>()
   if draft.available.is_empty() { return best }
 
@@ -96,5 +96,9 @@ fn random_stand(stands: [StandId], edit rng: random.Rng) -> StandId {
 fn random_change(draft: Draft, stand: StandId, edit rng: random.Rng) -> Change {
   decades = draft.forest.council.decades
   choice = rng.below(decades + 1)
-  Change { stand, from: draft.cuts[stand], to: if choice < decades { choice } else { none } }
+  Change {
+    stand,
+    from: draft.cuts[stand],
+    to: if choice < decades { no_decades.adding(choice) } else { no_decades },
+  }
 }

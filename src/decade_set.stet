@@ -56,6 +56,13 @@ pub fn DecadeSet.difference(self, other: DecadeSet) -> DecadeSet {
   DecadeSet { bits: @bits & ~other.bits }
 }
 
+// For each of the others, the first later decade that's in this set and not among them.
+pub fn DecadeSet.next_after_each(self, others: DecadeSet) -> DecadeSet {
+  // The gaps in the set become runs of ones. Adding to a run carries into the decade that ends it.
+  own = @difference(others).bits
+  DecadeSet { bits: own & (~own + others.bits) }
+}
+
 // Gives the earliest decade first.
 pub DecadeSet is Iterator {
   fn next(edit self) -> Decade? {

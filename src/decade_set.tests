@@ -12,6 +12,12 @@ test "a set of decades agrees with a plain list" (
   expect set.before(start).list() == plain.filter(member => member < start)
   expect set.union(DecadeSet.of(other)) == DecadeSet.of(one + other)
   expect set.difference(DecadeSet.of(other)).list() == plain.filter(member => not other.has(member))
+
+  following = other.filter_map(
+    earlier => plain.first_where(member => member > earlier and not other.has(member))
+  )
+
+  expect set.next_after_each(DecadeSet.of(other)) == DecadeSet.of(following)
 }
 
 test "each decade can be a set's only one" {

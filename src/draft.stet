@@ -1,29 +1,42 @@
 // A schedule that's being improved. It takes a move only if the limits still hold, and looks at
 // just the ground that the move affects. plan.stet checks the finished schedule without any of this
 // code.
+import ./decade_set { DecadeSet, no_decades }
 import ./forest { Cut, Forest }
 import ./obstacles { obstacle }
-import ./plan { Plan, no_cuts }
+import ./plan { Plan }
 import ./roads { RoadId, StandId }
-import ./units { Area, Decade }
+import ./units { Area, Decade, Years, years_per_decade }
+import ./yields { Yields }
 
-pub data Change { stand: StandId, from: Cut, to: Cut }
+// The decades in which a stand is cut, before and after a move.
+pub data Change { stand: StandId, from: DecadeSet, to: DecadeSet }
 
 fn Change.undone(self) -> Change { Change { stand: @stand, from: @to, to: @from } }
 
+pub fn Change.added(self) -> DecadeSet { @to.difference(@from) }
+
+pub fn Change.dropped(self) -> DecadeSet { @from.difference(@to) }
+
+// The decades that gain or lose a cut, and those whose cut then comes at another age.
+fn Change.decades(self) -> DecadeSet {
+  moved = @added().union(@dropped())
+  moved.union(@to.next_after_each(moved))
+}
+
 // Visits each decade whose cuts the move changes, once.
 pub fn each_decade(move: [Change], visit: fn(Decade)) {
-  for at, change in move {
-    for cut in [change.from, change.to] {
-      decade = cut else continue
-      if not move[..at].any(earlier => earlier.from == cut or earlier.to == cut) { visit(decade) }
-    }
-  }
+  var decades = no_decades
+  for change in move { decades = decades.union(change.decades()) }
+  for decade in copy decades { visit(decade) }
 }
+
+// Puts a draft's cuts in the form that plan.stet checks.
+pub fn as_schedule(cuts: [DecadeSet]) -> List<Cut> { cuts.map(decades => decades.first()) }
 
 pub type Draft {
   pub readonly forest: Forest,
-  pub readonly cuts: List<Cut>,
+  pub readonly cuts: List<DecadeSet>,
 
   // For each stand, the first decade in which it could be cut, if there is one.
   pub readonly earliest: List<Decade?>,
@@ -39,8 +52,9 @@ pub type Draft {
   // After the last decade.
   timber_left: Int,
 
-  // The timber that each stand would give in each decade, with a row for each stand.
-  yields: List<Int>,
+  // For each stand, the decades in which it's open ground.
+  open_in: List<DecadeSet>,
+  yields: Frozen<Yields>,
   pub readonly neighbors: List<List<StandId>>,
 
   // Scratch space for measuring an opening, which is left empty and unmarked.
@@ -52,10 +66,10 @@ pub fn Draft.new(plan: Plan) -> Draft {
   forest = plan.forest
   decades = forest.council.decades
   earliest = List.filled_by(forest.stands.size, id => earliest_cut(forest, id))
-  var available = List<StandId>(), yields = List<Int>()
-  for id, stand in forest.stands {
-    if earliest[id] is not none { available.push(id) }
-    for decade in 0..decades { yields.push(stand.timber_in(decade)) }
+  cuts = plan.cuts.map(cut => if cut is some(decade) { DecadeSet.of([decade]) } else { no_decades })
+  var available = List<StandId>()
+  for id, first in earliest {
+    if first is not none { available.push(id) }
   }
 
   var neighbors = List.filled(forest.stands.size, List<StandId>())
@@ -66,14 +80,18 @@ pub fn Draft.new(plan: Plan) -> Draft {
 
   Draft {
     forest,
-    cuts: plan.cuts,
+    cuts,
     earliest,
     available,
     timber: List.filled_by(decades, decade => plan.timber(decade)),
     old_forest: List.filled_by(decades, decade => plan.old_forest(decade)),
     open_ground: List.filled_by(decades, decade => plan.open_ground(decade)),
     timber_left: plan.timber_left(decades - 1),
-    yields,
+    open_in: List.filled_by(
+      cuts.size,
+      id => younger_than(forest.council.regrowth_years, forest, id, cuts[id]),
+    ),
+    yields: Frozen.of(Yields.new(forest)),
     neighbors,
     is_in_opening: List.filled(forest.stands.size, false),
   }
@@ -84,13 +102,34 @@ fn earliest_cut(forest: Forest, id: StandId) -> Decade? {
   forest.council.first_harvest(forest.stands[id])
 }
 
-pub fn Draft.yield_of(self, stand: StandId, decade: Decade) -> Int {
-  @yields[stand * @forest.council.decades + decade]
+// The decades in which a stand with these cuts is, at some time, below the age.
+fn younger_than(age: Years, forest: Forest, stand: StandId, cuts: DecadeSet) -> DecadeSet {
+  end = forest.council.decades
+  to_grow = max(age - forest.stands[stand].age, 0).ceil_div(years_per_decade)
+  to_regrow = age.ceil_div(years_per_decade)
+  var decades = DecadeSet.span(0, min(to_grow, end))
+  for cut in cuts {
+    decades = decades.union(DecadeSet.span(cut, min(cut + 1 + to_regrow, end)))
+  }
+
+  decades
+}
+
+// The timber that a stand with these cuts gives in the decade.
+fn Draft.yield_of(self, stand: StandId, cuts: DecadeSet, decade: Decade) -> Int {
+  if cuts.has(decade) { @yields.at(stand, cuts, decade) } else { 0 }
+}
+
+fn Draft.added_timber(self, change: Change, decade: Decade) -> Int {
+  @yield_of(change.stand, change.to, decade) - @yield_of(change.stand, change.from, decade)
 }
 
 pub fn Draft.best_yield(self, stand: StandId) -> Int {
   var best = 0
-  for decade in 0..@forest.council.decades { best = max(best, @yield_of(stand, decade)) }
+  for decade in 0..@forest.council.decades {
+    best = max(best, @yields.at(stand, no_decades, decade))
+  }
+
   best
 }
 
@@ -100,20 +139,14 @@ pub fn Draft.road_to(self, stand: StandId) -> RoadId {
 
 // Whether the stand itself allows this, whatever becomes of the others. Ground is never cleared for
 // no timber.
-pub fn Draft.allows(self, stand: StandId, cut: Cut) -> Bool {
-  decade = cut else return true
-  @earliest[stand] is some(earliest) and earliest <= decade and @yield_of(stand, decade) > 0
+pub fn Draft.allows(self, stand: StandId, cuts: DecadeSet) -> Bool {
+  first = cuts.first() else return true
+  @earliest[stand] is some(earliest) and earliest <= first and @yields.at(stand, cuts, first) > 0
 }
 
 // The timber that the decade would have if the move were made.
 pub fn Draft.timber_after(self, move: [Change], decade: Decade) -> Int {
-  var timber = @timber[decade]
-  for change in move {
-    if change.from == decade { timber -= @yield_of(change.stand, decade) }
-    if change.to == decade { timber += @yield_of(change.stand, decade) }
-  }
-
-  timber
+  @timber[decade] + move.sum(change => @added_timber(change, decade))
 }
 
 // A limit that a move would break. If it would break several, the first of these is named.
@@ -136,7 +169,7 @@ pub fn Draft.limit_against(edit self, move: [Change]) -> Limit? {
 }
 
 // Changes to another schedule, which has to keep the limits.
-pub fn Draft.adopt(edit self, cuts: [Cut]) {
+pub fn Draft.adopt(edit self, cuts: [DecadeSet]) {
   var move = List<Change>()
   for stand, to in cuts {
     if to != @cuts[stand] { move.push(Change { stand, from: @cuts[stand], to }) }
@@ -145,10 +178,12 @@ pub fn Draft.adopt(edit self, cuts: [Cut]) {
   if @try_move(move) is not none { panic("the search broke one of the council's limits") }
 }
 
+pub fn Draft.clear(edit self) { @adopt(List.filled(@cuts.size, no_decades)) }
+
 // Drops the stands' cuts, and allows them no others.
 pub fn Draft.withhold(edit self, stands: [StandId]) {
   for stand in stands {
-    @apply(Change { stand, from: @cuts[stand], to: none })
+    @apply(Change { stand, from: @cuts[stand], to: no_decades })
     @earliest[stand] = none
   }
 
@@ -156,7 +191,7 @@ pub fn Draft.withhold(edit self, stands: [StandId]) {
 
   // Where a growth table falls with age, the other cuts may have relied on the regrowth from these.
   // The uncut forest leaves enough, or it would have had no plan.
-  if @timber_left < @forest.council.min_timber_left { @adopt(no_cuts(@forest)) }
+  if @timber_left < @forest.council.min_timber_left { @clear() }
 }
 
 fn Draft.undo(edit self, move: [Change]) {
@@ -166,39 +201,37 @@ fn Draft.undo(edit self, move: [Change]) {
 fn Draft.apply(edit self, change: Change) {
   require @cuts[change.stand] == change.from
 
-  @cuts[change.stand] = change.to
-  if change.from is some(decade) { @timber[decade] -= @yield_of(change.stand, decade) }
-  if change.to is some(decade) { @timber[decade] += @yield_of(change.stand, decade) }
-
+  Change { stand, from, to } = change
   council = @forest.council
-  stand = @forest.stands[change.stand]
-  @timber_left += stand.timber_at(change.to, council.decades)
-    - stand.timber_at(change.from, council.decades)
-  for decade in 0..council.decades {
-    if council.is_old(stand, change.from, decade) { @old_forest[decade] -= stand.area }
-    if council.is_old(stand, change.to, decade) { @old_forest[decade] += stand.area }
-    if council.is_open(stand, change.from, decade) { @open_ground[decade] -= stand.area }
-    if council.is_open(stand, change.to, decade) { @open_ground[decade] += stand.area }
-  }
+  @cuts[stand] = to
+  for decade in from.union(to) { @timber[decade] += @added_timber(change, decade) }
+  @timber_left += @yields.at(stand, to, council.decades) - @yields.at(stand, from, council.decades)
+
+  area = @forest.stands[stand].area
+  was_young = younger_than(council.old_forest_age, @forest, stand, from)
+  is_young = younger_than(council.old_forest_age, @forest, stand, to)
+  for decade in is_young.difference(was_young) { @old_forest[decade] -= area }
+  for decade in was_young.difference(is_young) { @old_forest[decade] += area }
+
+  was_open = @open_in[stand]
+  is_open = younger_than(council.regrowth_years, @forest, stand, to)
+  for decade in is_open.difference(was_open) { @open_ground[decade] += area }
+  for decade in was_open.difference(is_open) { @open_ground[decade] -= area }
+  @open_in[stand] = is_open
 }
 
 fn Draft.broken_limit(edit self, move: [Change]) -> Limit? {
   if @old_forest.any(area => area < @forest.council.min_old_forest_area) { return :old_forest }
 
-  // Dropping a cut never opens ground, so only the openings around the new cuts can have grown.
+  // An opening can only have grown around ground that wasn't open before.
   for change in move {
-    cut_decade = change.to else continue
-    for decade in cut_decade..@forest.council.decades {
-      if not @is_open(change.stand, decade) { break }
+    was_open = younger_than(@forest.council.regrowth_years, @forest, change.stand, change.from)
+    for decade in @open_in[change.stand].difference(was_open) {
       if not @opening_fits(change.stand, decade) { return :opening }
     }
   }
 
   if @timber_left < @forest.council.min_timber_left { :timber_left } else { none }
-}
-
-fn Draft.is_open(self, stand: StandId, decade: Decade) -> Bool {
-  @forest.council.is_open(@forest.stands[stand], @cuts[stand], decade)
 }
 
 // Spreads out from an open stand, and stops as soon as it has found too much open ground.
@@ -213,7 +246,7 @@ fn Draft.opening_fits(edit self, start: StandId, decade: Decade) -> Bool {
   @is_in_opening[start] = true
   while next < @opening.size and area <= limit {
     for neighbor in @neighbors[@opening[next]] {
-      if @is_in_opening[neighbor] or not @is_open(neighbor, decade) { continue }
+      if @is_in_opening[neighbor] or not @open_in[neighbor].has(decade) { continue }
       @opening.push(neighbor)
       @is_in_opening[neighbor] = true
       area += @forest.stands[neighbor].area

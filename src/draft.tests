@@ -5,14 +5,16 @@ import ./openings { largest_opening }
 import ./plan { approve, untouched }
 import ./samples { row_of }
 
-fn cutting(stand: StandId, decade: Decade) -> Change { Change { stand, from: none, to: decade } }
+fn cutting(stand: StandId, decade: Decade) -> Change {
+  Change { stand, from: no_decades, to: DecadeSet.of([decade]) }
+}
 
 test "a cut that would join two clearings waits for them to regrow" {
   var draft = Draft.new(approve(row_of([90, 90, 90]), [0, none, 0]))
   expect draft.try_move([cutting(1, each(0, 1))]) == :opening
-  expect draft.cuts == [0, none, 0] and draft.timber == [1800, 0, 0, 0]
+  expect as_schedule(draft.cuts) == [0, none, 0] and draft.timber == [1800, 0, 0, 0]
   expect draft.try_move([cutting(1, 2)]) is none
-  expect draft.cuts == [0, 2, 0] and draft.timber == [1800, 0, 1000, 0]
+  expect as_schedule(draft.cuts) == [0, 2, 0] and draft.timber == [1800, 0, 1000, 0]
 }
 
 test "one old stand can be cut in place of another" {
@@ -36,7 +38,7 @@ test "withholding a stand whose regrowth was relied on still leaves the timber" 
   expect draft.try_move([cutting(0, 0).undone()]) == :timber_left
 
   draft.withhold([0])
-  expect draft.cuts[0] is none and keeps_rules(forest, draft.cuts)
+  expect draft.cuts[0].is_empty() and keeps_rules(forest, as_schedule(draft.cuts))
 }
 
 test "a stand is available from the decade that it's old enough" {
@@ -56,10 +58,14 @@ test "a draft, the final check and the model agree on every move" (seed: u32) {
 
   var draft = Draft.new(start)
   for _ in 0..25 {
-    var move = List<Change>(), wanted = copy draft.cuts
+    var move = List<Change>(), wanted = as_schedule(draft.cuts)
     for stand in rng.sample(List.filled_by(8, id => Size(id)), rng.between(1, 2)) {
       wanted[stand] = random_cut(edit rng, forest)
-      move.push(Change { stand, from: draft.cuts[stand], to: wanted[stand] })
+      move.push(Change {
+        stand,
+        from: draft.cuts[stand],
+        to: DecadeSet.of([wanted[stand]].filter_map(cut => cut)),
+      })
     }
 
     is_fair = keeps_rules(forest, wanted)
@@ -70,7 +76,7 @@ test "a draft, the final check and the model agree on every move" (seed: u32) {
     }
   }
 
-  end = approve(forest, draft.cuts)
+  end = approve(forest, as_schedule(draft.cuts))
   expect draft.timber_left == timber_left(forest, end.cuts, forest.council.decades - 1)
   for decade in 0..forest.council.decades {
     ground = ground_in(forest, end.cuts, decade)

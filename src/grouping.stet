@@ -1,6 +1,7 @@
 // The aims that group work by road. Opening a road costs the same for one stand as for many, so the
 // cheapest schedule is one that cuts a road's stands together.
 import ./annealing { Aim, full_cooling }
+import ./decade_set { no_decades }
 import ./draft { Change, Draft, each_decade }
 import ./flow { Pass, SteadyFlow }
 import ./roads { Network, Road, RoadId }
@@ -105,14 +106,14 @@ fn Traffic.new(draft: Draft) -> Traffic {
     in_all: List.filled(network.roads.size, 0),
   }
 
-  for stand, cut in draft.cuts { traffic.record(Change { stand, from: none, to: cut }) }
+  for stand, to in draft.cuts { traffic.record(Change { stand, from: no_decades, to }) }
   traffic
 }
 
 fn Traffic.record(edit self, change: Change) {
   for road in @routes[change.stand] {
-    if change.from is some(decade) { @by_decade[road][decade] -= 1 }
-    if change.to is some(decade) { @by_decade[road][decade] += 1 }
+    for decade in change.dropped() { @by_decade[road][decade] -= 1 }
+    for decade in change.added() { @by_decade[road][decade] += 1 }
     @in_all[road] += cuts_added(change)
   }
 }
@@ -145,10 +146,10 @@ pub fn Bill.is_better_than(self, other: Bill) -> Bool {
   (@by_road.sum(), @built.size) < (other.by_road.sum(), other.built.size)
 }
 
-fn cuts_added(change: Change) -> Int { Int(change.to is not none) - Int(change.from is not none) }
+fn cuts_added(change: Change) -> Int { change.to.size() - change.from.size() }
 
 fn cuts_added_in(change: Change, decade: Decade) -> Int {
-  Int(change.to == decade) - Int(change.from == decade)
+  Int(change.to.has(decade)) - Int(change.from.has(decade))
 }
 
 // Adds up `count` over the changes whose stands use the road. A road is as many steps from the
@@ -241,11 +242,11 @@ pub CheapRoads is Aim {
           loss += added_charge(road.build_cost, in_all, cuts_added(change))
         }
 
-        each_decade([change], decade => {
+        for decade in change.added().union(change.dropped()) {
           stands = @traffic.by_decade[id][decade]
             + @traffic.sum_on(id, step, earlier, other => cuts_added_in(other, decade))
           loss += added_charge(road.open_cost, stands, cuts_added_in(change, decade))
-        })
+        }
       }
     }
 
@@ -278,11 +279,10 @@ pub fn FlowOnOpenRoads.new(draft: Draft, targets: Targets, pass: Pass) -> FlowOn
 pub FlowOnOpenRoads is Aim {
   fn loss(self, draft: Draft, move: [Change]) -> F64? {
     for change in move {
-      decade = change.to else continue
-      road = try draft.forest.stands[change.stand].road
-
-      // If a stand's own road is open, so is the rest of its way out.
-      if @traffic.by_decade[road][decade] == 0 { return none }
+      for decade in change.added() {
+        // If a stand's own road is open, so is the rest of its way out.
+        if @traffic.by_decade[draft.road_to(change.stand)][decade] == 0 { return none }
+      }
     }
 
     if @targets.added_stray(draft, move) == 0 { @flow.loss(draft, move) } else { none }

@@ -1,4 +1,6 @@
 import random
+import ./decade_set { DecadeSet }
+import ./draft { as_schedule }
 import ./model { random_cut, random_forest }
 import ./plan { approve, untouched }
 import ./roadwork { road_jobs }
@@ -30,7 +32,7 @@ test "the running costs of roads match costs that are worked out afresh" (seed: 
     move = stands.map(stand => Change {
       stand,
       from: draft.cuts[stand],
-      to: random_cut(edit rng, forest),
+      to: DecadeSet.of([random_cut(edit rng, forest)].filter_map(cut => cut)),
     })
 
     if not move.all(change => change.from != change.to and draft.allows(change.stand, change.to)) {
@@ -41,6 +43,7 @@ test "the running costs of roads match costs that are worked out afresh" (seed: 
     if draft.try_move(move) is not none { continue }
     aim.record(move)
     expect (whole_charge(draft) - expected).abs() < 0.000_001
-    expect aim.rank(draft) == [0, road_jobs(approve(forest, draft.cuts)).sum(job => job.cost)]
+    expect aim.rank(draft)
+      == [0, road_jobs(approve(forest, as_schedule(draft.cuts))).sum(job => job.cost)]
   }
 }

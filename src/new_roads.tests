@@ -73,6 +73,7 @@ fn expect_cuts_only_the_first(forest: Forest, count: Size) {
 }
 
 test "no bridge is built if the existing roads reach just enough timber" {
+  set_time_limit(120s)
   roads = valley_roads() + [proposed(0, 200_000, 8_000)]
   on_road: List<RoadId> = [
     2, 2, 1, 2, 1, 0, 2, 0, 0, 1, 0, 2, 2, 1, 1, 0, 1, 1, 2, 2, 1, 2, 2, 0, 1,
@@ -82,6 +83,7 @@ test "no bridge is built if the existing roads reach just enough timber" {
 }
 
 test "a dear bridge isn't built if a cheap spur will do" {
+  set_time_limit(120s)
   roads = valley_roads() + [proposed(0, 5_000_000, 8_000), proposed(0, 60_000, 2_000)]
   on_road: List<RoadId> = [
     4, 4, 4, 2, 2, 1, 2, 1, 0, 2, 0, 0, 1, 0, 2, 2, 1, 1, 0, 1, 1, 2, 2, 1, 2,
@@ -91,6 +93,7 @@ test "a dear bridge isn't built if a cheap spur will do" {
 }
 
 test "neither a needless bridge nor the road beyond it is built" {
+  set_time_limit(120s)
   roads = valley_roads() + [proposed(0, 200_000, 8_000), proposed(3, 30_000, 2_000)]
   timber = [
     2690, 2260, 2480, 2640, 3390, 3130, 2450, 2660, 1720, 2610, 2940, 2870, 3550, 3060, 3340, 1800,

@@ -4,7 +4,8 @@
 // the council never has to put a price on timber.
 import random
 import ./annealing { improve }
-import ./draft { Draft }
+import ./decade_set { DecadeSet }
+import ./draft { Draft, as_schedule }
 import ./flow { Pass, SteadyFlow }
 import ./forest { Cut, Forest }
 import ./grouping { CheapRoads, FlowOnOpenRoads, Targets }
@@ -52,8 +53,10 @@ fn steadied(uncut: Plan, rounds: Size, edit rng: random.Rng) -> Plan {
   plan
 }
 
-fn approved(forest: Forest, cuts: [Cut]) -> Plan {
+fn approved(forest: Forest, cuts: [DecadeSet]) -> Plan {
   claim identical(result.forest, forest)
 
-  approve(forest, cuts) catch _ { panic("the search broke one of the council's limits") }
+  approve(forest, as_schedule(cuts)) catch _ {
+    panic("the search broke one of the council's limits")
+  }
 }

@@ -5,7 +5,6 @@ import random
 import ./annealing { improve }
 import ./draft { Draft }
 import ./grouping { Bill, CheapRoads, OnTarget, Targets }
-import ./plan { no_cuts }
 import ./roads { Network, RoadId }
 
 // A sweep has one trial for each new road. Others may be built in its place, for less than this
@@ -122,7 +121,7 @@ fn Search.make_up_timber(edit self, edit trial: Draft, rounds: Size, edit rng: r
   }
 
   // The cuts that are left are usually the best start, but they can be a dead end.
-  trial.adopt(no_cuts(trial.forest))
+  trial.clear()
   trial.adopt(improve(trial, aim, step, edit rng, aim.cooling()))
   @rounds_left -= step
 }

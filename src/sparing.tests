@@ -1,3 +1,4 @@
+import ./draft { as_schedule }
 import ./model { keeps_rules, random_plan }
 import ./plan { Plan, approve }
 import ./roadwork { road_jobs }
@@ -12,9 +13,9 @@ test "from any plan, sparing roads keeps the rules and the timber, and never cos
   forest = before.forest
   draft = Draft.new(before)
   spared = spare_roads(draft, Targets.new(draft), 6, edit rng)
-  expect keeps_rules(forest, spared.cuts)
+  expect keeps_rules(forest, as_schedule(spared.cuts))
 
-  after = approve(forest, spared.cuts)
+  after = approve(forest, as_schedule(spared.cuts))
   expect after.road_cost() <= before.road_cost()
 
   bill = Bill.new(spared)

@@ -1,4 +1,5 @@
 // Why a plan leaves a stand standing.
+import ./decade_set { DecadeSet, no_decades }
 import ./draft { Change, Draft, Limit }
 import ./obstacles { Obstacle, obstacle }
 import ./roads { StandId }
@@ -19,9 +20,10 @@ pub fn why_standing(edit draft: Draft, id: StandId) -> Reason {
 
   var limits = Set<Limit>()
   for decade in 0..draft.forest.council.decades {
-    if not draft.allows(id, decade) { continue }
+    to = DecadeSet.of([decade])
+    if not draft.allows(id, to) { continue }
     limit =
-      draft.limit_against([Change { stand: id, from: none, to: decade }]) else return :not_chosen
+      draft.limit_against([Change { stand: id, from: no_decades, to }]) else return :not_chosen
     limits.add(limit)
   }
 
