@@ -1,29 +1,29 @@
 // What the command should print for a schedule, worked out with the model alone. Rows come without
 // headings, and in no particular order.
 import ./files { road_name }
-import ./forest { Council, Cut, Forest }
-import ./model { ground_in, reason_standing, timber_left, timber_of, way_out }
+import ./forest { Council, Cuts, Forest }
+import ./model { age_after, ground_in, reason_standing, timber_left, timber_of, uncut, way_out }
 import ./roads { StandId }
 
 pub type Rows = List<List<Text>>
 
 pub data Tables { decades: Rows = [], harvests: Rows = [], roads: Rows = [], standing: Rows = [] }
 
-pub fn expected_tables(forest: Forest, cuts: [Cut]) -> Tables {
+pub fn expected_tables(forest: Forest, cuts: [Cuts]) -> Tables {
   var tables = Tables {}, built = Set<Int>()
   for decade in 0..forest.council.decades {
     var cut = List<StandId>(), timber = 0, road_cost = 0
     for id, stand in forest.stands {
-      if cuts[id] != decade { continue }
+      if not cuts[id].has(decade) { continue }
       cut.push(id)
-      timber += timber_of(stand, decade)
+      timber += timber_of(stand, cuts[id], decade)
       tables.harvests.push([
         "{decade + 1}",
         road_name(forest, stand.road),
         stand.name,
         "{stand.area}",
-        "{stand.age + 10 * decade}",
-        "{timber_of(stand, decade)}",
+        "{age_after(stand, cuts[id], decade)}",
+        "{timber_of(stand, cuts[id], decade)}",
       ])
     }
 
@@ -40,7 +40,7 @@ pub fn expected_tables(forest: Forest, cuts: [Cut]) -> Tables {
         if is_new { "build" } else { "open" },
         "{cost}",
         "{users.size}",
-        "{users.sum(id => timber_of(forest.stands[id], decade))}",
+        "{users.sum(id => timber_of(forest.stands[id], cuts[id], decade))}",
       ])
     }
 
@@ -58,7 +58,7 @@ pub fn expected_tables(forest: Forest, cuts: [Cut]) -> Tables {
   }
 
   for id, stand in forest.stands {
-    if cuts[id] is none {
+    if cuts[id].is_empty() {
       tables.standing.push([stand.name, "{stand.area}", reason_standing(forest, cuts, id)])
     }
   }
@@ -83,9 +83,8 @@ fn outcome(council: Council, timber: Int) -> Text {
 // are named in between.
 pub fn expected_refusal(forest: Forest) -> (Text, Text)? {
   council = forest.council
-  uncut: List<Cut> = List.filled(forest.stands.size, none)
   for decade in 0..council.decades {
-    ground = ground_in(forest, uncut, decade)
+    ground = ground_in(forest, uncut(forest), decade)
     start = "harvest: no plan can keep the limits: even if nothing is cut, decade {decade + 1} has"
     if ground.largest_opening > council.max_opening_area {
       return (
@@ -102,7 +101,7 @@ pub fn expected_refusal(forest: Forest) -> (Text, Text)? {
     }
   }
 
-  left = timber_left(forest, uncut, council.decades - 1)
+  left = timber_left(forest, uncut(forest), council.decades - 1)
   if left >= council.min_timber_left { return none }
   (
     "harvest: no plan: even if nothing is cut, the timber left is {left}, ",

@@ -2,7 +2,7 @@
 // just the ground that the move affects. plan.stet checks the finished schedule without any of this
 // code.
 import ./decade_set { DecadeSet, no_decades }
-import ./forest { Cut, Forest }
+import ./forest { Cuts, Forest }
 import ./obstacles { obstacle }
 import ./plan { Plan }
 import ./roads { RoadId, StandId }
@@ -32,7 +32,7 @@ pub fn each_decade(move: [Change], visit: fn(Decade)) {
 }
 
 // Puts a draft's cuts in the form that plan.stet checks.
-pub fn as_schedule(cuts: [DecadeSet]) -> List<Cut> { cuts.map(decades => decades.first()) }
+pub fn as_schedule(cuts: [DecadeSet]) -> List<Cuts> { cuts.map(decades => decades.list()) }
 
 pub type Draft {
   pub readonly forest: Forest,
@@ -66,7 +66,7 @@ pub fn Draft.new(plan: Plan) -> Draft {
   forest = plan.forest
   decades = forest.council.decades
   earliest = List.filled_by(forest.stands.size, id => earliest_cut(forest, id))
-  cuts = plan.cuts.map(cut => if cut is some(decade) { DecadeSet.of([decade]) } else { no_decades })
+  cuts = plan.cuts.map(listed => DecadeSet.of(listed))
   var available = List<StandId>()
   for id, first in earliest {
     if first is not none { available.push(id) }
@@ -140,8 +140,20 @@ pub fn Draft.road_to(self, stand: StandId) -> RoadId {
 // Whether the stand itself allows this, whatever becomes of the others. Ground is never cleared for
 // no timber.
 pub fn Draft.allows(self, stand: StandId, cuts: DecadeSet) -> Bool {
-  first = cuts.first() else return true
-  @earliest[stand] is some(earliest) and earliest <= first and @yields.at(stand, cuts, first) > 0
+  if cuts.size() > @forest.council.max_cuts_per_stand { return false }
+
+  var ready: Int = @earliest[stand] else return cuts.is_empty()
+  for cut in cuts {
+    if cut < ready or @yields.at(stand, cuts, cut) == 0 { return false }
+    ready = cut + @rotation()
+  }
+
+  true
+}
+
+// The fewest decades from one cut of a stand to its next.
+fn Draft.rotation(self) -> Int {
+  1 + @forest.council.min_harvest_age.ceil_div(years_per_decade)
 }
 
 // The timber that the decade would have if the move were made.

@@ -1,6 +1,8 @@
 import random
 import ./growth { GrowthPoint, GrowthTable }
-import ./model { any_forest, ground_in, keeps_rules, random_cut, timber_left }
+import ./model {
+  any_forest, flow_of, ground_in, keeps_rules, random_cuts, timber_left, timber_of, uncut,
+}
 import ./openings { largest_opening }
 import ./plan { approve, untouched }
 import ./samples { row_of }
@@ -10,17 +12,17 @@ fn cutting(stand: StandId, decade: Decade) -> Change {
 }
 
 test "a cut that would join two clearings waits for them to regrow" {
-  var draft = Draft.new(approve(row_of([90, 90, 90]), [0, none, 0]))
+  var draft = Draft.new(approve(row_of([90, 90, 90]), [[0], [], [0]]))
   expect draft.try_move([cutting(1, each(0, 1))]) == :opening
-  expect as_schedule(draft.cuts) == [0, none, 0] and draft.timber == [1800, 0, 0, 0]
+  expect as_schedule(draft.cuts) == [[0], [], [0]] and draft.timber == [1800, 0, 0, 0]
   expect draft.try_move([cutting(1, 2)]) is none
-  expect as_schedule(draft.cuts) == [0, 2, 0] and draft.timber == [1800, 0, 1000, 0]
+  expect as_schedule(draft.cuts) == [[0], [2], [0]] and draft.timber == [1800, 0, 1000, 0]
 }
 
 test "one old stand can be cut in place of another" {
   var forest = row_of([200, 200])
   forest.council.min_old_forest_area = 10
-  var draft = Draft.new(approve(forest, [0, none]))
+  var draft = Draft.new(approve(forest, [[0], []]))
   expect draft.try_move([cutting(1, 3)]) == :old_forest
   expect draft.try_move([cutting(1, 3), cutting(0, 0).undone()]) is none
 }
@@ -34,7 +36,7 @@ test "withholding a stand whose regrowth was relied on still leaves the timber" 
   ]
   forest.stands[0].growth = Frozen.of(GrowthTable { points })
   forest.council.min_timber_left = 600
-  var draft = Draft.new(approve(forest, [0, 0]))
+  var draft = Draft.new(approve(forest, [[0], [0]]))
   expect draft.try_move([cutting(0, 0).undone()]) == :timber_left
 
   draft.withhold([0])
@@ -48,11 +50,27 @@ test "a stand is available from the decade that it's old enough" {
   expect draft.earliest == [0, 2, none, none] and draft.available == [0, 1]
 }
 
+test "a later cut waits for the stand to regrow, and counts toward the council's limit" {
+  var forest = row_of([90])
+  forest.council.decades = 100
+  forest.council.min_harvest_age = each(51, 60)
+  forest.council.max_cuts_per_stand = 3
+  draft = Draft.new(untouched(forest))
+  expect draft.allows(0, DecadeSet.of([60, 67, 99]))
+  expect not draft.allows(0, DecadeSet.of([60, 66]))
+  expect not draft.allows(0, DecadeSet.of([0, 60, 67, 99]))
+}
+
+fn has_bare_cut(forest: Forest, change: Change) -> Bool {
+  cuts: Cuts = (copy change.to).list()
+  cuts.any(decade => timber_of(forest.stands[change.stand], cuts, decade) == 0)
+}
+
 test "a draft, the final check and the model agree on every move" (seed: u32) {
   var rng = random.new(seed)
   forest = any_forest(edit rng, 8)
   start = untouched(forest) catch _ {
-    expect not keeps_rules(forest, [none; 8])
+    expect not keeps_rules(forest, uncut(forest))
     return
   }
 
@@ -60,20 +78,24 @@ test "a draft, the final check and the model agree on every move" (seed: u32) {
   for _ in 0..25 {
     var move = List<Change>(), wanted = as_schedule(draft.cuts)
     for stand in rng.sample(List.filled_by(8, id => Size(id)), rng.between(1, 2)) {
-      wanted[stand] = random_cut(edit rng, forest)
-      move.push(Change {
-        stand,
-        from: draft.cuts[stand],
-        to: DecadeSet.of([wanted[stand]].filter_map(cut => cut)),
-      })
+      wanted[stand] = random_cuts(edit rng, forest)
+      move.push(Change { stand, from: draft.cuts[stand], to: DecadeSet.of(wanted[stand]) })
     }
 
     is_fair = keeps_rules(forest, wanted)
     is_approved = (approve(forest, wanted).cuts == wanted) catch _ { false }
     expect is_approved == is_fair
-    if move.all(change => draft.allows(change.stand, change.to)) {
-      expect (draft.try_move(move) is none) == is_fair
+    if not move.all(change => draft.allows(change.stand, change.to)) {
+      // The draft asks one thing more, which is that each cut has timber.
+      expect not is_fair or move.any(change => has_bare_cut(forest, change))
+      continue
     }
+
+    var flow = copy draft.timber
+    each_decade(move, decade => { flow[decade] = draft.timber_after(move, decade) })
+    expect flow == flow_of(forest, wanted)
+    expect not move.any(change => has_bare_cut(forest, change))
+    expect (draft.try_move(move) is none) == is_fair
   }
 
   end = approve(forest, as_schedule(draft.cuts))

@@ -104,6 +104,7 @@ fn council_json(council: Council) -> Text {
       "old_forest_age": {council.old_forest_age},
       "min_old_forest_area": {council.min_old_forest_area},
       "min_harvest_age": {council.min_harvest_age},
+      "max_cuts_per_stand": {council.max_cuts_per_stand},
       "min_timber_left": {council.min_timber_left},
       "timber_tolerance_percent": {council.timber_tolerance_percent}
     }

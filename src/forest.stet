@@ -1,10 +1,10 @@
-// A forest and its council's limits, and how a stand ages before and after its cut.
+// A forest and its council's limits, and how a stand ages before and after its cuts.
 import json { Json }
 import ./growth { GrowthTable }
 import ./roads { Network, Road, RoadId, StandId }
 import ./units {
-  AreaLimit, Decade, DecadeCount, DecadeStart, Percent, StandArea, TimberGoal, Volume, Years,
-  years_per_decade,
+  AreaLimit, CutLimit, Decade, DecadeCount, DecadeStart, Percent, StandArea, TimberGoal, Volume,
+  Years, years_per_decade,
 }
 
 pub data Council {
@@ -16,6 +16,7 @@ pub data Council {
   min_harvest_age: Years,
   timber_goal: TimberGoal?,  // For each decade. Without one, a plan seeks the highest steady flow.
   timber_tolerance_percent: Percent = 2,
+  max_cuts_per_stand: CutLimit = 1,
   min_timber_left: Volume = 0,  // After the last decade.
 }
   where regrowth_years >= 1, "regrowth_years must be at least 1",
@@ -59,86 +60,110 @@ pub data Forest {
       every crossed in road.crosses { crossed < stands.size }
     }
 
-// The decade in which a stand is cut, or none if it's left standing. A schedule is a list with one
-// of these for each stand.
-pub type Cut = Decade?
+// The decades in which a stand is cut, earliest first, or none if it's left standing. A schedule is
+// a list with one of these for each stand.
+pub type Cuts = List<Decade>
+  where every at, cut in it {
+    every earlier in 0..at { it[earlier] < cut }
+  }
 
 // The stand's age as a decade starts. A crew may come as late as the last day of its decade, so
 // regrowth is counted from then.
-pub fn Stand.age_at(self, cut: Cut, start: DecadeStart) -> Size {
-  if cut is some(cut_decade) and cut_decade < start {
-    (start - cut_decade - 1) * years_per_decade
+pub fn Stand.age_at(self, cuts: Cuts, start: DecadeStart) -> Size {
+  if cuts.last_where(cut => cut < start) is some(latest) {
+    (start - latest - 1) * years_per_decade
   } else {
     @age + start * years_per_decade
   }
 }
 
 // The youngest that the stand can be at any time in the decade.
-pub fn Stand.age_in(self, cut: Cut, decade: Decade) -> Size {
-  if cut == decade { 0 } else { @age_at(cut, decade) }
+pub fn Stand.age_in(self, cuts: Cuts, decade: Decade) -> Size {
+  if cuts.has(decade) { 0 } else { @age_at(cuts, decade) }
 }
 
-// The timber that the stand holds as a decade starts.
-pub fn Stand.timber_at(self, cut: Cut, start: DecadeStart) -> Int {
-  @growth.timber(@area, @age_at(cut, start))
+// The timber that the stand holds as a decade starts, which is what a cut in that decade gives.
+pub fn Stand.timber_at(self, cuts: Cuts, start: DecadeStart) -> Int {
+  @growth.timber(@area, @age_at(cuts, start))
 }
 
-// The timber from cutting the stand at the start of the decade.
-pub fn Stand.timber_in(self, decade: Decade) -> Int { @timber_at(none, decade) }
-
-pub fn Council.is_open(self, stand: Stand, cut: Cut, decade: Decade) -> Bool {
-  stand.age_in(cut, decade) < @regrowth_years
+pub fn Council.is_open(self, stand: Stand, cuts: Cuts, decade: Decade) -> Bool {
+  stand.age_in(cuts, decade) < @regrowth_years
 }
 
-pub fn Council.is_old(self, stand: Stand, cut: Cut, decade: Decade) -> Bool {
-  stand.age_in(cut, decade) >= @old_forest_age
+pub fn Council.is_old(self, stand: Stand, cuts: Cuts, decade: Decade) -> Bool {
+  stand.age_in(cuts, decade) >= @old_forest_age
 }
 
-pub fn Council.is_mature(self, stand: Stand, decade: Decade) -> Bool {
-  stand.age_in(none, decade) >= @min_harvest_age
+pub fn Council.is_mature(self, stand: Stand, cuts: Cuts, decade: Decade) -> Bool {
+  stand.age_at(cuts, decade) >= @min_harvest_age
 }
 
-// The first decade in which the stand is old enough and has any timber.
+// The first decade in which the uncut stand is old enough and has any timber.
 pub fn Council.first_harvest(self, stand: Stand) -> Decade? {
   for decade in 0..@decades {
-    if @is_mature(stand, decade) and stand.timber_in(decade) > 0 { return decade }
+    if @is_mature(stand, [], decade) and stand.timber_at([], decade) > 0 { return decade }
   }
 
   none
 }
 
-// Planning by decades hides nothing from someone who walks the forest. Whichever year a stand is
-// cut in, ground that hasn't regrown is counted as open, and what's counted as old really is.
-pub proof fn holds_in_every_year(council: Council, stand: Stand, cut_year: Int, year: Int) {
-  require 0 <= cut_year < 1_000, 0 <= year < 1_000
+// Planning by decades hides nothing from someone who walks the forest. Whichever year a stand was
+// last cut in, ground that hasn't regrown is counted as open, and what's counted as old really is.
+pub proof fn holds_in_every_year(
+  council: Council,
+  stand: Stand,
+  cuts: Cuts,
+  cut_year: Int,
+  year: Int,
+) {
+  require 0 <= cut_year <= year < 1_000, cuts.has(cut_year / 10)
 
-  spec true_age = if year < cut_year { stand.age + year } else { year - cut_year }
-  claim if true_age < council.regrowth_years { council.is_open(stand, cut_year / 10, year / 10) }
-  claim if council.is_old(stand, cut_year / 10, year / 10) { true_age >= council.old_forest_age }
-  claim if council.is_mature(stand, cut_year / 10) {
-    stand.age + cut_year >= council.min_harvest_age
+  spec true_age = year - cut_year
+  claim if true_age < council.regrowth_years { council.is_open(stand, cuts, year / 10) }
+  claim if council.is_old(stand, cuts, year / 10) { true_age >= council.old_forest_age }
+
+  // Nor can the crew for a later cut come before the stand has regrown to harvest age.
+  claim if cut_year / 10 < year / 10 and council.is_mature(stand, cuts, year / 10) {
+    true_age >= council.min_harvest_age
   }
 }
 
-// The same holds for a stand that's never cut.
-pub proof fn holds_for_uncut_stands(council: Council, stand: Stand, year: Int) {
-  require 0 <= year < 1_000
-  claim if stand.age + year < council.regrowth_years { council.is_open(stand, none, year / 10) }
-  claim if council.is_old(stand, none, year / 10) { stand.age + year >= council.old_forest_age }
+// The same holds until a stand is first cut, if it ever is.
+pub proof fn holds_for_uncut_stands(council: Council, stand: Stand, cuts: Cuts, year: Int) {
+  require 0 <= year < 1_000, every cut in cuts { cut >= year / 10 }
+
+  spec true_age = stand.age + year
+  claim if true_age < council.regrowth_years { council.is_open(stand, cuts, year / 10) }
+  claim if council.is_old(stand, cuts, year / 10) { true_age >= council.old_forest_age }
+  claim if council.is_mature(stand, cuts, year / 10) { true_age >= council.min_harvest_age }
 }
 
 // Nor is the count any stricter than it has to be. Each age is one that the stand really has in the
 // decade, if it's cut as late as it may be. A refusal could be false without this.
-pub proof fn is_no_stricter(council: Council, stand: Stand, cut: Cut, decade: Decade) {
-  spec youngest = match cut {
-    some(earlier) if earlier < decade => 10 * decade - 10 * (earlier + 1)
-    some(same) if same == decade => 0
-    else => stand.age + 10 * decade
-  }
+pub proof fn is_no_stricter(council: Council, stand: Stand, cuts: Cuts, decade: Decade) {
+  spec at_start = true_age_at(stand, cuts, decade)
+  spec youngest = if cuts.has(decade) { 0 } else { at_start }
+  claim council.is_open(stand, cuts, decade) == (youngest < council.regrowth_years)
+  claim council.is_old(stand, cuts, decade) == (youngest >= council.old_forest_age)
+  claim council.is_mature(stand, cuts, decade) == (at_start >= council.min_harvest_age)
 
-  claim council.is_open(stand, cut, decade) == (youngest < council.regrowth_years)
-  claim council.is_old(stand, cut, decade) == (youngest >= council.old_forest_age)
-  claim council.is_mature(stand, decade) == (stand.age + 10 * decade >= council.min_harvest_age)
+  ages_by_decade(stand, cuts, decade)
+}
+
+// A stand's age after this many decades, if each crew comes on the last day of its decade.
+spec fn true_age_at(stand: Stand, cuts: Cuts, start: Int) -> Int {
+  if start <= 0 { return stand.age }
+  if any cut in cuts { cut == start - 1 } { 0 } else { true_age_at(stand, cuts, start - 1) + 10 }
+}
+
+// Timber goes by that age, both for a cut and for what's left.
+pub proof fn ages_by_decade(stand: Stand, cuts: Cuts, start: DecadeStart) {
+  decreases start
+  claim stand.age_at(cuts, start) == true_age_at(stand, cuts, start)
+  claim stand.timber_at(cuts, start) == stand.growth.timber(stand.area, stand.age_at(cuts, start))
+
+  if start > 0 { ages_by_decade(stand, cuts, start - 1) }
 }
 
 // Why a stand can't be cut in any decade.

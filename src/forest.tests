@@ -1,23 +1,29 @@
 import ./samples { existing_road, proposed_road, row_of, stand_aged }
 
 test "a stand ages until its cut, and regrows from the end of that decade" {
-  ages = List.filled_by(5, decade => stand_aged(73).age_in(1, decade))
+  ages = List.filled_by(5, decade => stand_aged(73).age_in([1], decade))
   expect ages == [73, 0, 0, 10, 20]
-  expect stand_aged(73).age_in(none, 4) == 113
+  expect stand_aged(73).age_in([], 4) == 113
+}
+
+test "a stand regrows from its latest cut" {
+  starts: List<DecadeStart> = [0, 1, 8, 9, 12]
+  expect starts.map(start => stand_aged(73).age_at([0, 8], start)) == [73, 0, 70, 0, 30]
+  expect stand_aged(73).timber_at([0, 8], 8) == 700 and stand_aged(73).age_in([0, 8], 8) == 0
 }
 
 test "a stand is open until it has regrown, even if it was cut before the plan" {
   council = Council { ..row_of([]).council, regrowth_years: 15 }
-  expect List.filled_by(4, decade => council.is_open(stand_aged(80), 0, decade))
+  expect List.filled_by(4, decade => council.is_open(stand_aged(80), [0], decade))
     == [true, true, true, false]
-  expect council.is_open(stand_aged(4), none, 1) and not council.is_open(stand_aged(5), none, 1)
+  expect council.is_open(stand_aged(4), [], 1) and not council.is_open(stand_aged(5), [], 1)
 }
 
 test "a stand becomes old at the council's age, and again long after a cut" {
   council = row_of([]).council
-  expect council.is_old(stand_aged(140), none, 1) and not council.is_old(stand_aged(139), none, 1)
-  expect not council.is_old(stand_aged(300), 0, each(0, 15))
-  expect council.is_old(stand_aged(300), 0, 16)
+  expect council.is_old(stand_aged(140), [], 1) and not council.is_old(stand_aged(139), [], 1)
+  expect not council.is_old(stand_aged(300), [0], each(0, 15))
+  expect council.is_old(stand_aged(300), [0], 16)
 }
 
 test "a new road across a protected stand bars all that lies beyond it" {

@@ -1,7 +1,7 @@
 import random
 import ./decade_set { DecadeSet }
 import ./draft { as_schedule }
-import ./model { random_cut, random_forest }
+import ./model { any_forest, random_cuts }
 import ./plan { approve, untouched }
 import ./roadwork { road_jobs }
 
@@ -19,7 +19,7 @@ fn whole_charge(draft: Draft) -> F64 {
 
 test "the running costs of roads match costs that are worked out afresh" (seed: u32) {
   var rng = random.new(seed)
-  forest = random_forest(edit rng, 8)
+  forest = any_forest(edit rng, 8)
   var draft = Draft.new(untouched(forest) catch _ { return })
   any_timber = Targets {
     timber: List.filled(forest.council.decades, 1_000_000),
@@ -32,7 +32,7 @@ test "the running costs of roads match costs that are worked out afresh" (seed: 
     move = stands.map(stand => Change {
       stand,
       from: draft.cuts[stand],
-      to: DecadeSet.of([random_cut(edit rng, forest)].filter_map(cut => cut)),
+      to: DecadeSet.of(random_cuts(edit rng, forest)),
     })
 
     if not move.all(change => change.from != change.to and draft.allows(change.stand, change.to)) {

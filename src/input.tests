@@ -46,7 +46,7 @@ test "the five files make a forest, whatever order their rows are in" {
   expect forest.council.min_old_forest_area == 7.5 and forest.council.timber_goal is none
   expect forest.stands.map(stand => stand.is_protected) == [false, true]
   expect forest.stands[0].road == 1 and forest.stands[1].road is none
-  expect forest.stands[0].timber_in(0) == 4250
+  expect forest.stands[0].timber_at([], 0) == 4250
   expect forest.borders == [(0, 1)]
   expect forest.network.roads[1] == Road {
     name: "spur",
@@ -243,6 +243,17 @@ test "a number outside its range is refused" {
   expect complaint(:council, "150", "5") == "old_forest_age must be at least regrowth_years"
   expect complaint(:council, `"regrowth_years": 10`, `"regrowth_years": 0`)
     == "regrowth_years must be at least 1"
+}
+
+test "a stand is cut once and no timber has to be left, unless the council says otherwise" {
+  council = parse(sample()).council
+  expect council.max_cuts_per_stand == 1 and council.min_timber_left == 0
+}
+
+test "a bad max_cuts_per_stand is refused by name" {
+  value = each("0", "101", "-1", "2.5", `"2"`, "true", "null")
+  expect complaint(:council, `"decades": 4`, `"decades": 4, "max_cuts_per_stand": ` + value)
+    .starts_with(`"max_cuts_per_stand": `)
 }
 
 test "a bad min_timber_left is refused by name" {

@@ -4,8 +4,9 @@ import random
 import server/scenarios { CommandResult, read_file, run_command, start_command, write_file }
 import ./audit { Rows, expected_refusal, expected_tables }
 import ./files { awkward_forest, files_for }
-import ./forest { Cut, Forest }
+import ./forest { Cuts, Forest }
 import ./model { keeps_rules, timber_of }
+import ./units { Decade }
 
 const council = `{"decades": 3, "max_opening_area": 15, "regrowth_years": 10, `
   + `"old_forest_age": 150, "min_old_forest_area": 8, "min_harvest_age": 60}`
@@ -148,12 +149,13 @@ fn audit_command(forest: Forest, edit rng: random.Rng) {
   }
 
   harvests = printed_rows(:harvests)
-  var cuts: List<Cut> = List.filled(forest.stands.size, none)
-  for row in harvests {
-    id = forest.stands.find_where(stand => stand.name == row[2]) else panic("no such stand")
-    decade = (row[0].to_int() else panic("a decade is a number")) - 1
-    cuts[id] = decade
-    expect timber_of(forest.stands[id], decade) > 0
+  cuts: List<Cuts> = forest.stands.map(stand => {
+    rows = harvests.filter(row => row[2] == stand.name)
+    rows.map(row => Decade((row[0].to_int() else panic("a decade is a number")) - 1)).sorted()
+  })
+
+  for id, stand in forest.stands {
+    expect cuts[id].all(decade => timber_of(stand, cuts[id], decade) > 0)
   }
 
   expect keeps_rules(forest, cuts)

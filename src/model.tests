@@ -1,11 +1,11 @@
 // Random small forests, and a slow model of the rules. The model is written from the spec's words,
 // a year at a time, and calls none of the program's logic. Only `random_plan` needs `approve`.
 import random
-import ./forest { Council, Cut, Forest, Stand }
+import ./forest { Council, Cuts, Forest, Stand }
 import ./growth { GrowthPoint, GrowthTable }
 import ./plan { Plan, approve }
 import ./roads { Network, Road, RoadId, StandId }
-import ./units { Area, Stocking }
+import ./units { Area, Decade, Stocking }
 
 pub fn random_forest(edit rng: random.Rng, size: Size) -> Forest {
   var roads = List<Road>(), stands = List<Stand>(), borders = List<(StandId, StandId)>()
@@ -49,7 +49,8 @@ pub fn random_forest(edit rng: random.Rng, size: Size) -> Forest {
 }
 
 // A random forest with less tidy numbers. Its areas have hundredths, and its stands share a few
-// growth tables, which may fall as well as rise. Its council may require timber to be left.
+// growth tables, which may fall as well as rise. Its council may allow later cuts, and require
+// timber to be left.
 pub fn uneven_forest(edit rng: random.Rng, size: Size) -> Forest {
   var forest = random_forest(edit rng, size)
   tables = List.filled_by(3, _ => Frozen.of(random_table(edit rng)))
@@ -58,9 +59,15 @@ pub fn uneven_forest(edit rng: random.Rng, size: Size) -> Forest {
     forest.stands[id].growth = tables[rng.below(tables.size)]
   }
 
+  if rng.chance(0.7) {
+    forest.council.max_cuts_per_stand = rng.between(2, 4)
+    forest.council.decades = rng.between(2, 9)
+    forest.council.min_harvest_age = rng.below(45)
+  }
+
   if rng.chance(0.6) {
-    uncut = timber_left(forest, List.filled(size, none), forest.council.decades - 1)
-    forest.council.min_timber_left = uncut * rng.between(50, 103) / 100
+    most = timber_left(forest, uncut(forest), forest.council.decades - 1)
+    forest.council.min_timber_left = most * rng.between(50, 103) / 100
   }
 
   forest
@@ -95,10 +102,10 @@ fn random_road(edit rng: random.Rng, id: RoadId, stand_count: Size) -> Road {
 }
 
 // The youngest that a stand could be during the decade, whichever year of its own decade it's cut.
-fn youngest(stand: Stand, cut: Cut, decade: Int) -> Int {
+fn youngest(stand: Stand, cuts: Cuts, decade: Int) -> Int {
   var age: Int = stand.age, lowest = Int.max_value()
   for year in 0..(decade + 1) * 10 {
-    is_being_cut = cut is some(cut_decade) and cut_decade == year / 10
+    is_being_cut = cuts.has(year / 10)
     if is_being_cut { age = 0 }
     if year / 10 == decade { lowest = min(lowest, age) }
     if not is_being_cut { age += 1 }
@@ -108,10 +115,10 @@ fn youngest(stand: Stand, cut: Cut, decade: Int) -> Int {
 }
 
 // A stand's age after this many decades, if its crew comes on the last day that it may.
-fn age_after(stand: Stand, cut: Cut, decades: Int) -> Int {
+pub fn age_after(stand: Stand, cuts: Cuts, decades: Int) -> Int {
   var age: Int = stand.age
   for year in 0..decades * 10 {
-    age = if year % 10 == 9 and cut == year / 10 { 0 } else { age + 1 }
+    age = if year % 10 == 9 and cuts.has(year / 10) { 0 } else { age + 1 }
   }
 
   age
@@ -119,7 +126,7 @@ fn age_after(stand: Stand, cut: Cut, decades: Int) -> Int {
 
 pub data Ground { open: Area = 0, largest_opening: Area = 0, old_forest: Area = 0 }
 
-pub fn ground_in(forest: Forest, cuts: [Cut], decade: Int) -> Ground {
+pub fn ground_in(forest: Forest, cuts: [Cuts], decade: Int) -> Ground {
   ages = List.filled_by(cuts.size, id => youngest(forest.stands[id], cuts[id], decade))
   is_open = ages.map(age => age < forest.council.regrowth_years)
   var ground = Ground {}
@@ -145,10 +152,21 @@ pub fn ground_in(forest: Forest, cuts: [Cut], decade: Int) -> Ground {
 }
 
 // The timber from cutting the stand in the decade.
-pub fn timber_of(stand: Stand, decade: Int) -> Int { volume(stand, stand.age + 10 * decade) }
+pub fn timber_of(stand: Stand, cuts: Cuts, decade: Int) -> Int {
+  volume(stand, age_after(stand, cuts, decade))
+}
+
+pub fn flow_of(forest: Forest, cuts: [Cuts]) -> List<Int> {
+  var flow = List.filled(forest.council.decades, 0)
+  for id, stand in forest.stands {
+    for decade in cuts[id] { flow[decade] += timber_of(stand, cuts[id], decade) }
+  }
+
+  flow
+}
 
 // What cutting every stand would give once the decade is over.
-pub fn timber_left(forest: Forest, cuts: [Cut], decade: Int) -> Int {
+pub fn timber_left(forest: Forest, cuts: [Cuts], decade: Int) -> Int {
   var total = 0
   for id, stand in forest.stands {
     total += volume(stand, age_after(stand, cuts[id], decade + 1))
@@ -174,13 +192,15 @@ pub fn way_out(forest: Forest, from: RoadId?) -> List<RoadId> {
   way_out(forest, forest.network.roads[road].joins) + [road]
 }
 
-pub fn keeps_rules(forest: Forest, cuts: [Cut]) -> Bool {
+pub fn keeps_rules(forest: Forest, cuts: [Cuts]) -> Bool {
   council = forest.council
   for id, stand in forest.stands {
-    decade = cuts[id] else continue
+    if cuts[id].is_empty() { continue }
+    if cuts[id].size > council.max_cuts_per_stand { return false }
     if stand.is_protected or stand.road is none { return false }
-    if decade >= council.decades or stand.age + 10 * decade < council.min_harvest_age {
-      return false
+    for decade in cuts[id] {
+      if decade >= council.decades { return false }
+      if age_after(stand, cuts[id], decade) < council.min_harvest_age { return false }
     }
 
     for road_id in way_out(forest, stand.road) {
@@ -200,7 +220,7 @@ pub fn keeps_rules(forest: Forest, cuts: [Cut]) -> Bool {
 }
 
 // What the report should say of a stand that isn't cut, found by trying it in each decade.
-pub fn reason_standing(forest: Forest, cuts: [Cut], id: StandId) -> Text {
+pub fn reason_standing(forest: Forest, cuts: [Cuts], id: StandId) -> Text {
   council = forest.council
   stand = forest.stands[id]
   if stand.is_protected { return "protected" }
@@ -219,12 +239,12 @@ pub fn reason_standing(forest: Forest, cuts: [Cut], id: StandId) -> Text {
   decades = List.filled_by(council.decades, decade => decade)
   old_enough = decades.filter(decade => stand.age + 10 * decade >= council.min_harvest_age)
   if old_enough.is_empty() { return "too young" }
-  worth_cutting = old_enough.filter(decade => timber_of(stand, decade) > 0)
+  worth_cutting = old_enough.filter(decade => timber_of(stand, [], decade) > 0)
   if worth_cutting.is_empty() { return "no timber" }
 
   var trial = copy cuts, is_in_the_way = [false; 3]
   for cut in worth_cutting {
-    trial[id] = cut
+    trial[id] = [cut]
     if keeps_rules(forest, trial) { return "allowed, but not chosen" }
     grounds = decades.map(decade => ground_in(forest, trial, decade))
     if grounds.any(ground => ground.old_forest < council.min_old_forest_area) {
@@ -243,17 +263,22 @@ pub fn reason_standing(forest: Forest, cuts: [Cut], id: StandId) -> Text {
   reasons.join(", or ")
 }
 
-pub fn random_cut(edit rng: random.Rng, forest: Forest) -> Cut {
-  if rng.chance(0.25) { none } else { rng.below(forest.council.decades) }
+pub fn uncut(forest: Forest) -> List<Cuts> { List.filled(forest.stands.size, []) }
+
+// Now and then, these are more than the council allows.
+pub fn random_cuts(edit rng: random.Rng, forest: Forest) -> Cuts {
+  if rng.chance(0.25) { return [] }
+  count = rng.between(1, forest.council.max_cuts_per_stand) + Int(rng.chance(0.1))
+  Set.of(List.filled_by(count, _ => Decade(rng.below(forest.council.decades)))).keys().sorted()
 }
 
 // An uneven forest with random cuts that keep the model's rules.
 pub fn random_plan(edit rng: random.Rng, size: Size) -> Plan {
-  var cuts: List<Cut> = List.filled(size, none), forest = uneven_forest(edit rng, size)
+  var forest = uneven_forest(edit rng, size), cuts = uncut(forest)
   while not keeps_rules(forest, cuts) { forest = uneven_forest(edit rng, size) }
   for id in 0..size {
-    cuts[id] = random_cut(edit rng, forest)
-    if not keeps_rules(forest, cuts) { cuts[id] = none }
+    cuts[id] = random_cuts(edit rng, forest)
+    if not keeps_rules(forest, cuts) { cuts[id] = [] }
   }
 
   approve(forest, cuts)

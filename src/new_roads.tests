@@ -1,13 +1,13 @@
 // Which proposed roads a plan builds.
 import random
-import ./forest { Cut, Forest, Stand }
-import ./model { keeps_rules, random_forest, timber_of, way_out }
+import ./forest { Cuts, Forest, Stand }
+import ./model { flow_of, keeps_rules, random_forest, way_out }
 import ./plan { Plan }
 import ./planner { make_plan }
 import ./roads { Network, Road, RoadId }
 import ./roadwork { road_jobs }
 import ./samples { existing_road, proposed_road, row_of, stand_aged }
-import ./units { Area, Cost, DecadeCount, TimberGoal }
+import ./units { Area, Cost, Decade, DecadeCount, TimberGoal }
 
 fn existing(joins: RoadId?, open_cost: Cost) -> Road { Road { ..existing_road(joins), open_cost } }
 
@@ -43,13 +43,9 @@ fn built_by(plan: Plan) -> List<RoadId> {
 
 fn bill_of(plan: Plan) -> Int { road_jobs(plan).sum(job => job.cost) }
 
-fn meets_goal(forest: Forest, cuts: [Cut]) -> Bool {
+fn meets_goal(forest: Forest, cuts: [Cuts]) -> Bool {
   goal = forest.council.timber_goal else return false
-  var flow = List.filled(forest.council.decades, 0)
-  for id, cut in cuts {
-    if cut is some(decade) { flow[decade] += timber_of(forest.stands[id], decade) }
-  }
-
+  flow = flow_of(forest, cuts)
   flow.all(timber => (timber - goal).abs() * 100 <= goal * forest.council.timber_tolerance_percent)
 }
 
@@ -69,7 +65,8 @@ const valley_timber = [
 fn expect_cuts_only_the_first(forest: Forest, count: Size) {
   plan = with_defaults(forest)
   expect meets_goal(forest, plan.cuts)
-  expect plan.cuts.map(cut => cut is not none) == List.filled_by(plan.cuts.size, id => id < count)
+  expect plan.cuts.map(cuts => not cuts.is_empty())
+    == List.filled_by(plan.cuts.size, id => id < count)
 }
 
 test "no bridge is built if the existing roads reach just enough timber" {
@@ -113,29 +110,30 @@ test "a road that the goal needs is built, however dear" {
   forest.council.min_harvest_age = 110
   forest.stands[0].age = 110
   plan = with_defaults(forest)
-  expect plan.cuts == [0, 1] and built_by(plan) == [1] and bill_of(plan) == 5_016_000
+  expect plan.cuts == [[0], [1]] and built_by(plan) == [1] and bill_of(plan) == 5_016_000
 }
 
 test "a road that makes the whole bill smaller is built" {
   roads = [existing(none, 90_000), proposed(none, 20_000, 1_000)]
   plan = with_defaults(forest_of(1, 1_000, roads, [1_000, 1_000], [0, 1]))
-  expect plan.cuts == [none, 0] and built_by(plan) == [1] and bill_of(plan) == 21_000
+  expect plan.cuts == [[], [0]] and built_by(plan) == [1] and bill_of(plan) == 21_000
 }
 
 test "with no goal, a road that gives a higher flow is built, however dear" {
   roads = [existing(none, 4_000), proposed(0, 5_000_000, 8_000)]
   plan = with_defaults(forest_of(1, none, roads, [1_000, 1_000], [0, 1]))
-  expect plan.cuts == [0, 0] and built_by(plan) == [1] and bill_of(plan) == 5_012_000
+  expect plan.cuts == [[0], [0]] and built_by(plan) == [1] and bill_of(plan) == 5_012_000
 }
 
 // If a rival schedule meets the goal for less, it needs every road that the plan
 // builds. The rival is judged by the model alone.
-fn expect_no_needless_road(plan: Plan, rival: [Cut]) {
+fn expect_no_needless_road(plan: Plan, rival: [Cuts]) {
   forest = plan.forest
-  var jobs = Set<(RoadId, Cut)>()
-  for id, cut in rival {
-    if cut is none { continue }
-    for road in way_out(forest, forest.stands[id].road) { jobs.add((road, cut)) }
+  var jobs = Set<(RoadId, Decade)>()
+  for id, cuts in rival {
+    for road in way_out(forest, forest.stands[id].road) {
+      for decade in cuts { jobs.add((road, decade)) }
+    }
   }
 
   roads = forest.network.roads
@@ -147,13 +145,13 @@ fn expect_no_needless_road(plan: Plan, rival: [Cut]) {
 }
 
 // Every schedule of two decades that meets the goal and keeps the rules.
-fn good_schedules(forest: Forest, first_cuts: [Cut]) -> List<List<Cut>> {
+fn good_schedules(forest: Forest, first_cuts: [Cuts]) -> List<List<Cuts>> {
   if first_cuts.size == forest.stands.size {
     is_good = meets_goal(forest, first_cuts) and keeps_rules(forest, first_cuts)
     return if is_good { [copy first_cuts] } else { [] }
   }
 
-  choices: List<Cut> = [none, 0, 1]
+  choices: List<Cuts> = [[], [0], [1]]
   choices.flat_map(cut => good_schedules(forest, first_cuts + [cut]))
 }
 
@@ -187,7 +185,7 @@ test "in a tiny forest, no schedule meets the goal for less without a road that'
 // Hides a schedule that just meets the goal in a forest with six proposed roads. It needs up to two
 // of them, and the others lead to spare timber.
 fn expect_hidden_schedule_matched(seed: Int, cuts_per_decade: Size, rounds: Size) {
-  var rng = random.new(seed), timber = List<Int>(), on_road = List<RoadId>(), hidden = List<Cut>()
+  var rng = random.new(seed), timber = List<Int>(), on_road = List<RoadId>(), hidden = List<Cuts>()
   roads = with_proposed(valley_roads(), 6, edit rng)
   last_needed = rng.between(2, 4)
   goal = 2_000 * cuts_per_decade
@@ -202,7 +200,7 @@ fn expect_hidden_schedule_matched(seed: Int, cuts_per_decade: Size, rounds: Size
     for volume in volumes {
       timber.append([volume, rng.between(1_000, 3_000)])
       on_road.append([rng.between(0, last_needed), rng.between(last_needed + 1, 8)])
-      hidden.append([decade, none])
+      hidden.append([[decade], []])
     }
   }
 

@@ -1,5 +1,5 @@
 // Finds the openings in a decade: touching stands that haven't regrown count as one.
-import ./forest { Cut, Forest }
+import ./forest { Cuts, Forest }
 import ./roads { StandId }
 import ./units { Area, Decade }
 
@@ -11,7 +11,7 @@ pub spec fn touches(forest: Forest, one: StandId, other: StandId) -> Bool {
 
 // Whether these stands are an opening, or part of one. They're all open and all different, and each
 // touches one that's listed before it.
-pub spec fn is_opening(forest: Forest, cuts: [Cut], decade: Decade, group: [StandId]) -> Bool {
+pub spec fn is_opening(forest: Forest, cuts: [Cuts], decade: Decade, group: [StandId]) -> Bool {
   cuts.size == forest.stands.size and every at, id in group {
     id < forest.stands.size
       and forest.council.is_open(forest.stands[id], cuts[id], decade)
@@ -26,7 +26,7 @@ pub spec fn area_of(forest: Forest, group: [StandId]) -> Int {
 }
 
 // If nothing is open, the result has no stands and no area.
-pub fn largest_opening(forest: Forest, cuts: [Cut], decade: Decade) -> Opening {
+pub fn largest_opening(forest: Forest, cuts: [Cuts], decade: Decade) -> Opening {
   require cuts.size == forest.stands.size
 
   // It's a real opening, its area is right, and none is larger.

@@ -1,19 +1,13 @@
 // A schedule that keeps the council's limits. The search only proposes a schedule. Nothing can be
 // reported until `approve` has turned it into a Plan.
-import ./forest { Cut, Forest, Stand }
+import ./forest { Cuts, Forest, Stand }
 import ./openings { Opening, area_of, is_opening, largest_opening }
 import ./roads { RoadId, StandId }
 import ./units { Area, Decade }
 
-pub type Plan { pub readonly forest: Forest, pub readonly cuts: List<Cut> }
+pub type Plan { pub readonly forest: Forest, pub readonly cuts: List<Cuts> }
   claim @cuts.size == @forest.stands.size
-  claim every id, stand in @forest.stands {
-    if @cuts[id] is some(decade) {
-      @forest.may_cut(stand)
-        and decade < @forest.council.decades
-        and @forest.council.is_mature(stand, decade)
-    }
-  }
+  claim every id, stand in @forest.stands { allows_cuts(@forest, stand, @cuts[id]) }
   claim every decade in 0..@forest.council.decades { keeps_openings_small(@forest, @cuts, decade) }
   claim every decade in 0..@forest.council.decades {
     old_forest_units(@forest, @cuts, decade) >= @forest.council.min_old_forest_area.units
@@ -27,10 +21,10 @@ pub type Breach =
   | too_little_timber_left(timber: Int)
 
 // Whether the schedule really breaks a rule in this way.
-pub spec fn Breach.is_true_of(self, forest: Forest, cuts: [Cut]) -> Bool {
+pub spec fn Breach.is_true_of(self, forest: Forest, cuts: [Cuts]) -> Bool {
   council = forest.council
   cuts.size == forest.stands.size and match self {
-    :cut_not_allowed(id) => id < cuts.size and not allows_cut(forest, forest.stands[id], cuts[id])
+    :cut_not_allowed(id) => id < cuts.size and not allows_cuts(forest, forest.stands[id], cuts[id])
     :opening_too_large(decade, opening) => decade < council.decades
       and is_opening(forest, cuts, decade, opening.stands)
       and opening.area.units == area_of(forest, opening.stands)
@@ -44,33 +38,34 @@ pub spec fn Breach.is_true_of(self, forest: Forest, cuts: [Cut]) -> Bool {
   }
 }
 
-pub spec fn keeps_limits(forest: Forest, cuts: [Cut]) -> Bool {
+pub spec fn keeps_limits(forest: Forest, cuts: [Cuts]) -> Bool {
   keeps_other_limits(forest, cuts) and leaves_enough_timber(forest, cuts)
 }
 
-spec fn leaves_enough_timber(forest: Forest, cuts: [Cut]) -> Bool {
+spec fn leaves_enough_timber(forest: Forest, cuts: [Cuts]) -> Bool {
   cuts.size == forest.stands.size
     and timber_left_in(forest, cuts, forest.council.decades - 1) >= forest.council.min_timber_left
 }
 
 // All but the timber left, which is the one limit that a cut may help with.
-spec fn keeps_other_limits(forest: Forest, cuts: [Cut]) -> Bool {
+spec fn keeps_other_limits(forest: Forest, cuts: [Cuts]) -> Bool {
   cuts.size == forest.stands.size
-    and (every id, stand in forest.stands { allows_cut(forest, stand, cuts[id]) })
+    and (every id, stand in forest.stands { allows_cuts(forest, stand, cuts[id]) })
     and every decade in 0..forest.council.decades {
       keeps_openings_small(forest, cuts, decade)
         and old_forest_units(forest, cuts, decade) >= forest.council.min_old_forest_area.units
     }
 }
 
-spec fn allows_cut(forest: Forest, stand: Stand, cut: Cut) -> Bool {
-  decade = cut else return true
-  forest.may_cut(stand)
-    and decade < forest.council.decades
-    and stand.age + 10 * decade >= forest.council.min_harvest_age
+spec fn allows_cuts(forest: Forest, stand: Stand, cuts: Cuts) -> Bool {
+  cuts.size <= forest.council.max_cuts_per_stand and every decade in cuts {
+    forest.may_cut(stand)
+      and decade < forest.council.decades
+      and stand.age_at(cuts, decade) >= forest.council.min_harvest_age
+  }
 }
 
-spec fn keeps_openings_small(forest: Forest, cuts: [Cut], decade: Decade) -> Bool {
+spec fn keeps_openings_small(forest: Forest, cuts: [Cuts], decade: Decade) -> Bool {
   every group: List<StandId> {
     if is_opening(forest, cuts, decade, group) {
       area_of(forest, group) <= forest.council.max_opening_area.units
@@ -78,7 +73,7 @@ spec fn keeps_openings_small(forest: Forest, cuts: [Cut], decade: Decade) -> Boo
   }
 }
 
-spec fn old_forest_units(forest: Forest, cuts: [Cut], decade: Decade) -> Int {
+spec fn old_forest_units(forest: Forest, cuts: [Cuts], decade: Decade) -> Int {
   require cuts.size == forest.stands.size
 
   range_list(0, cuts.size).sum(id => {
@@ -87,7 +82,7 @@ spec fn old_forest_units(forest: Forest, cuts: [Cut], decade: Decade) -> Int {
   })
 }
 
-fn old_forest_area(forest: Forest, cuts: [Cut], decade: Decade) -> Area {
+fn old_forest_area(forest: Forest, cuts: [Cuts], decade: Decade) -> Area {
   require cuts.size == forest.stands.size
   claim result.units == old_forest_units(forest, cuts, decade)
 
@@ -100,13 +95,13 @@ fn old_forest_area(forest: Forest, cuts: [Cut], decade: Decade) -> Area {
 }
 
 // What cutting every stand would give at the start of the next decade.
-spec fn timber_left_in(forest: Forest, cuts: [Cut], decade: Decade) -> Int {
+spec fn timber_left_in(forest: Forest, cuts: [Cuts], decade: Decade) -> Int {
   require cuts.size == forest.stands.size
 
   range_list(0, cuts.size).sum(id => forest.stands[id].timber_at(cuts[id], decade + 1))
 }
 
-fn total_timber_left(forest: Forest, cuts: [Cut], decade: Decade) -> Int {
+fn total_timber_left(forest: Forest, cuts: [Cuts], decade: Decade) -> Int {
   require cuts.size == forest.stands.size
   claim result == timber_left_in(forest, cuts, decade)
 
@@ -116,7 +111,7 @@ fn total_timber_left(forest: Forest, cuts: [Cut], decade: Decade) -> Int {
 }
 
 // Fails with the first rule that the schedule breaks.
-pub fn approve(forest: Forest, cuts: [Cut]) -> Plan {
+pub fn approve(forest: Forest, cuts: [Cuts]) -> Plan {
   require cuts.size == forest.stands.size
   claim if succeeds { identical(result.forest, forest) and result.cuts == cuts }
   claim succeeds == keeps_limits(forest, cuts)
@@ -124,9 +119,12 @@ pub fn approve(forest: Forest, cuts: [Cut]) -> Plan {
 
   council = forest.council
   for id, stand in forest.stands {
-    decade = cuts[id] else continue
-    is_allowed =
-      forest.barrier(id) is none and decade < council.decades and council.is_mature(stand, decade)
+    if cuts[id].is_empty() { continue }
+    is_allowed = forest.barrier(id) is none
+      and cuts[id].size <= council.max_cuts_per_stand
+      and cuts[id].all(
+        decade => decade < council.decades and council.is_mature(stand, cuts[id], decade)
+      )
     if not is_allowed { fail Breach.cut_not_allowed(id) }
   }
 
@@ -154,10 +152,10 @@ pub fn untouched(forest: Forest) -> Plan {
   // The department is never refused a plan that it could have had, except over the timber left.
   // Where a growth table falls with age, a cut might have raised that.
   claim if fails Breach(breach) and breach is not :too_little_timber_left(_) {
-    every cuts: List<Cut> { not keeps_limits(forest, cuts) }
+    every cuts: List<Cuts> { not keeps_limits(forest, cuts) }
   }
 
-  prove every cuts: List<Cut> {
+  prove every cuts: List<Cuts> {
     if keeps_limits(forest, cuts) { keeps_other_limits(forest, no_cuts(forest)) }
   } by {
     cutting_never_helps(forest, cuts, no_cuts(forest))
@@ -166,15 +164,17 @@ pub fn untouched(forest: Forest) -> Plan {
   approve(forest, no_cuts(forest))
 }
 
-pub fn no_cuts(forest: Forest) -> List<Cut> {
-  claim result.size == forest.stands.size and every cut in result { cut is none }
+pub fn no_cuts(forest: Forest) -> List<Cuts> {
+  claim result.size == forest.stands.size and every cuts in result { cuts.is_empty() }
 
-  List.filled(forest.stands.size, none)
+  List.filled(forest.stands.size, [])
 }
 
 // A cut only makes a stand younger, so it can't close an opening or add to the old forest.
-proof fn cutting_never_helps(forest: Forest, cuts: [Cut], uncut: [Cut]) {
-  require keeps_limits(forest, cuts), uncut.size == cuts.size, every cut in uncut { cut is none }
+proof fn cutting_never_helps(forest: Forest, cuts: [Cuts], uncut: [Cuts]) {
+  require keeps_limits(forest, cuts),
+    uncut.size == cuts.size,
+    every decades in uncut { decades.is_empty() }
   claim keeps_other_limits(forest, uncut)
 
   prove every decade in 0..forest.council.decades {
@@ -210,15 +210,15 @@ pub fn Plan.open_ground(self, decade: Decade) -> Area {
 }
 
 pub fn Plan.stands_cut_in(self, decade: Decade) -> List<StandId> {
-  claim result == range_list(0, @cuts.size).filter(id => @cuts[id] == decade)
-  claim every id, cut in @cuts { result.has(id) == (cut == decade) }
+  claim result == range_list(0, @cuts.size).filter(id => @cuts[id].has(decade))
+  claim every id, cuts in @cuts { result.has(id) == cuts.has(decade) }
 
   // No crew is ever sent to a protected stand.
   claim every id in result { id < @cuts.size and not @forest.stands[id].is_protected }
 
   var stands = List<StandId>()
-  for id, cut in @cuts {
-    if cut == decade { stands.push(id) }
+  for id, cuts in @cuts {
+    if cuts.has(decade) { stands.push(id) }
   }
 
   stands
@@ -228,10 +228,21 @@ pub fn Plan.timber(self, decade: Decade) -> Int {
   // Each stand that's cut in the decade is counted once, at its age when the decade starts.
   claim result == range_list(0, @cuts.size).sum(id => {
     stand = @forest.stands[id]
-    if @cuts[id] == decade { stand.growth.timber(stand.area, stand.age + 10 * decade) } else { 0 }
+    if @cuts[id].has(decade) {
+      stand.growth.timber(stand.area, stand.age_at(@cuts[id], decade))
+    } else {
+      0
+    }
   })
 
-  @stands_cut_in(decade).sum(id => @forest.stands[id].timber_in(decade))
+  @stands_cut_in(decade).sum(id => @timber_from(id, decade))
+}
+
+// What the stand's cut in the decade gives.
+pub fn Plan.timber_from(self, stand: StandId, decade: Decade) -> Int {
+  require stand < @cuts.size
+
+  @forest.stands[stand].timber_at(@cuts[stand], decade)
 }
 
 pub fn Plan.timber_left(self, decade: Decade) -> Int {
@@ -242,7 +253,7 @@ pub fn Plan.timber_left(self, decade: Decade) -> Int {
 }
 
 pub fn Plan.road_to(self, stand: StandId) -> RoadId {
-  require stand < @cuts.size, @cuts[stand] is not none
+  require stand < @cuts.size, not @cuts[stand].is_empty()
 
   @forest.stands[stand].road else panic("a stand that's cut has a road")
 }

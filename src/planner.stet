@@ -7,7 +7,7 @@ import ./annealing { improve }
 import ./decade_set { DecadeSet }
 import ./draft { Draft, as_schedule }
 import ./flow { Pass, SteadyFlow }
-import ./forest { Cut, Forest }
+import ./forest { Cuts, Forest }
 import ./grouping { CheapRoads, FlowOnOpenRoads, Targets }
 import ./plan { Breach, Plan, approve, keeps_limits, no_cuts, untouched }
 import ./sparing { spare_roads }
@@ -17,7 +17,7 @@ pub fn make_plan(forest: Forest, rounds: Size, seed: Int) -> Plan {
   claim if succeeds { identical(result.forest, forest) }
   claim if fails Breach(breach) { breach.is_true_of(forest, no_cuts(forest)) }
   claim if fails Breach(breach) and breach is not :too_little_timber_left(_) {
-    every cuts: List<Cut> { not keeps_limits(forest, cuts) }
+    every cuts: List<Cuts> { not keeps_limits(forest, cuts) }
   }
 
   var rng = random.new(seed)

@@ -1,6 +1,6 @@
 import ./forest { Stand }
 import ./growth { GrowthPoint, GrowthTable }
-import ./model { any_forest, keeps_rules, random_forest, timber_of }
+import ./model { any_forest, flow_of, keeps_rules, random_forest, uncut }
 import ./roads { Network, Road }
 import ./roadwork { road_jobs }
 import ./samples { existing_road, proposed_road, row_of, square_of, stand_aged }
@@ -69,7 +69,7 @@ test "a forest with fewer stands than decades is still harvested" {
 test "a stand that's larger than an opening may be is left standing" {
   var forest = row_of([100])
   forest.stands[0].area = 20.01
-  expect planned(forest).cuts == [none]
+  expect planned(forest).cuts == [[]]
 }
 
 test "a vast stand that can't be cut doesn't unsteady the rest" {
@@ -89,7 +89,7 @@ test "a plan keeps the model's rules, and is refused only if cutting nothing bre
   var rng = random.new(seed)
   forest = any_forest(edit rng, 10)
   plan = make_plan(forest, rounds: 2, seed: seed) catch _ {
-    expect not keeps_rules(forest, [none; 10])
+    expect not keeps_rules(forest, uncut(forest))
     return
   }
 
@@ -121,7 +121,7 @@ test "a stand that can never be cut, and the road to it, make no difference to t
   protected = Stand { ..stand_aged(150), is_protected: true }
   network = Network { roads: forest.network.roads + [road] }
   larger = Forest { ..forest, stands: forest.stands + [stand, protected], network }
-  expect make_plan(larger, rounds: 1, seed: seed).cuts == alone.cuts + [none, none]
+  expect make_plan(larger, rounds: 1, seed: seed).cuts == alone.cuts + [[], []]
 }
 
 fn Plan.road_cost(self) -> Int { road_jobs(self).sum(job => job.cost) }
@@ -162,9 +162,9 @@ test "no road is built if the goal can be met without it" {
 test "grouping never raises the cost of roads, or moves timber past the tolerance" (seed: u32) {
   var rng = random.new(seed)
   forest = any_forest(edit rng, 14)
-  uncut = untouched(forest) catch _ { return }
+  start = untouched(forest) catch _ { return }
   rng = random.new(seed)
-  steady = steadied(uncut, 2, edit rng)
+  steady = steadied(start, 2, edit rng)
   plan = make_plan(forest, rounds: 2, seed: seed)
   expect plan.road_cost() <= steady.road_cost()
 
@@ -177,14 +177,14 @@ test "grouping never raises the cost of roads, or moves timber past the toleranc
 }
 
 // The most that the leanest decade can have, found by trying every way to finish the schedule.
-fn best_leanest_decade(forest: Forest, cuts: [Cut]) -> Int {
+fn best_leanest_decade(forest: Forest, cuts: [Cuts]) -> Int {
   if cuts.size == forest.stands.size {
     return approve(forest, cuts).flow().sorted()[0] catch _ { -1 }
   }
 
-  var best = best_leanest_decade(forest, cuts + [none])
+  var best = best_leanest_decade(forest, cuts + [[]])
   for decade in 0..forest.council.decades {
-    best = max(best, best_leanest_decade(forest, cuts + [decade]))
+    best = max(best, best_leanest_decade(forest, cuts + [[decade]]))
   }
 
   best
@@ -203,23 +203,18 @@ test "in a tiny forest, no schedule does better for the leanest decade" {
 }
 
 // How far each decade is from the goal, or from plenty if there's none, with the furthest first.
-fn misses(forest: Forest, cuts: [Cut]) -> List<Int> {
-  var flow = List.filled(forest.council.decades, 0)
-  for id, cut in cuts {
-    if cut is some(decade) { flow[decade] += timber_of(forest.stands[id], decade) }
-  }
-
+fn misses(forest: Forest, cuts: [Cuts]) -> List<Int> {
   goal = forest.council.timber_goal else 1_000_000
-  flow.map(timber => (timber - goal).abs()).sorted().reversed()
+  flow_of(forest, cuts).map(timber => (timber - goal).abs()).sorted().reversed()
 }
 
 // Each schedule that comes of moving one stand, or of swapping two.
-fn small_changes(forest: Forest, cuts: [Cut]) -> List<List<Cut>> {
-  var schedules = List<List<Cut>>()
+fn small_changes(forest: Forest, cuts: [Cuts]) -> List<List<Cuts>> {
+  var schedules = List<List<Cuts>>()
   for id in 0..cuts.size {
     for decade in 0..=forest.council.decades {
       var moved = copy cuts
-      moved[id] = if decade < forest.council.decades { decade } else { none }
+      moved[id] = if decade < forest.council.decades { [decade] } else { [] }
       schedules.push(moved)
     }
 

@@ -53,6 +53,10 @@ fn limits_text(council: Council) -> Text {
     Timber goal: {timber}
 
     """
+  if council.max_cuts_per_stand > 1 {
+    text.add("Cuts: at most {council.max_cuts_per_stand} for each stand\n")
+  }
+
   if council.min_timber_left > 0 {
     text.add("Timber left: at least {council.min_timber_left}\n")
   }
@@ -129,8 +133,8 @@ fn harvests_table(plan: Plan) -> Table {
         forest.network.roads[plan.road_to(id)].name,
         stand.name,
         "{stand.area}",
-        "{stand.age_in(none, decade)}",
-        "{stand.timber_in(decade)}",
+        "{stand.age_at(plan.cuts[id], decade)}",
+        "{plan.timber_from(id, decade)}",
       ])
     }
   }
@@ -151,7 +155,7 @@ fn roads_table(plan: Plan) -> Table {
   }
 
   for job in road_jobs(plan) {
-    timber = job.stands.sum(id => plan.forest.stands[id].timber_in(job.decade))
+    timber = job.stands.sum(id => plan.timber_from(id, job.decade))
     table.rows.push([
       "{job.decade + 1}",
       plan.forest.network.roads[job.road].name,
@@ -169,7 +173,7 @@ fn standing_table(plan: Plan) -> Table {
   var table = Table { columns: [("stand", :left), ("area", :right), ("reason", :left)] }
   var draft = Draft.new(plan)
   for id, stand in plan.forest.stands {
-    if plan.cuts[id] is none {
+    if plan.cuts[id].is_empty() {
       reason = reason_text(plan.forest, why_standing(edit draft, id))
       table.rows.push([stand.name, "{stand.area}", reason])
     }

@@ -1,4 +1,5 @@
 import random
+import ./audit { expected_tables }
 import ./growth { GrowthPoint, GrowthTable }
 import ./model { random_plan, reason_standing }
 import ./plan { approve, untouched }
@@ -12,7 +13,7 @@ test "the whole report, for a plan that was worked out by hand" {
   forest.stands[0].road = 1
   forest.stands[2].is_protected = true
 
-  expect as_text(approve(forest, [2, 1, none, 2])) == """
+  expect as_text(approve(forest, [[2], [1], [], [2]])) == """
     Openings: at most 20.00 each
     Old forest: at least 0.00
     Timber goal: 790 a decade, give or take 2%
@@ -67,19 +68,19 @@ test "a stand that could never be cut says why" {
 test "a stand that the rest of the plan leaves no room for says why" {
   var forest = row_of([90, 200, 90])
   forest.council.decades = 2
-  expect reasons(approve(forest, [0, none, 0])) == ["would make too large an opening"]
+  expect reasons(approve(forest, [[0], [], [0]])) == ["would make too large an opening"]
 
   forest.council.decades = 3
-  expect reasons(approve(forest, [0, none, 0])) == ["allowed, but not chosen"]
+  expect reasons(approve(forest, [[0], [], [0]])) == ["allowed, but not chosen"]
 
   forest.council.min_old_forest_area = 10
-  expect reasons(approve(forest, [0, none, 0])) == ["needed as old forest"]
+  expect reasons(approve(forest, [[0], [], [0]])) == ["needed as old forest"]
 }
 
 test "one limit may be in the way at first, and the other later" {
   var forest = row_of([90, 200, 90, 130])
   forest.council.min_old_forest_area = 10
-  expect reasons(approve(forest, [2, none, 2, none]))[0]
+  expect reasons(approve(forest, [[2], [], [2], []]))[0]
     == "needed as old forest, or would make too large an opening"
 }
 
@@ -87,26 +88,38 @@ test "three limits may each be in the way in their own decade" {
   var forest = row_of([90, 200, 90, 140])
   forest.council.min_old_forest_area = 10
   forest.council.min_timber_left = 2_600
-  expect reasons(approve(forest, [0, none, 0, none]))[0]
+  expect reasons(approve(forest, [[0], [], [0], []]))[0]
     == "needed as old forest, or would make too large an opening, or needed for the timber left"
 }
 
-test "the timber that has to be left is given after the goal" {
+test "the limits on cuts and on the timber left are given after the goal" {
   var forest = row_of([90])
   forest.council.min_timber_left = 1
   expect as_text(untouched(forest)).contains("kept steady\nTimber left: at least 1\n\nDecades\n")
+
+  forest.council.max_cuts_per_stand = 2
+  expect as_text(untouched(forest))
+    .contains("kept steady\nCuts: at most 2 for each stand\nTimber left: at least 1\n\nDecades\n")
 }
 
 // Checks the reasons in a random plan, and returns them.
 fn checked_reasons(seed: Int) -> List<Text> {
   var rng = random.new(seed), expected = List<Text>()
   plan = random_plan(edit rng, 9)
-  for id, cut in plan.cuts {
-    if cut is none { expected.push(reason_standing(plan.forest, plan.cuts, id)) }
+  for id, cuts in plan.cuts {
+    if cuts.is_empty() { expected.push(reason_standing(plan.forest, plan.cuts, id)) }
   }
 
   expect reasons(plan) == expected
   expected
+}
+
+test "with later cuts, every table is the model's" (seed: u32) {
+  var rng = random.new(seed)
+  plan = random_plan(edit rng, 9)
+  expected = expected_tables(plan.forest, plan.cuts)
+  expect decades_table(plan).rows == expected.decades and roads_table(plan).rows == expected.roads
+  expect harvests_table(plan).rows.sorted() == expected.harvests.sorted()
 }
 
 test "each stand's reason is the model's" (seed: u32) { _ = checked_reasons(seed) }

@@ -15,7 +15,7 @@ pub data RoadJob {
 // Whether the stand is cut in the decade, and its timber goes out over the road.
 spec fn carries(plan: Plan, road: Int, decade: Int, stand: Int) -> Bool {
   0 <= stand < plan.cuts.size
-    and plan.cuts[stand] == decade
+    and (any cut in plan.cuts[stand] { cut == decade })
     and plan.forest.stands[stand].road is some(start)
     and plan.forest.network.leads_over(start, road)
 }
@@ -131,12 +131,12 @@ fn stands_by_road(plan: Plan, decade: Decade) -> List<List<StandId>> {
 
   network = plan.forest.network
   var carried = List.filled(network.roads.size, List<StandId>())
-  for stand, cut in plan.cuts {
+  for stand, cuts in plan.cuts {
     invariant carried.size == network.roads.size and every road, stands in carried {
       stands == range_list(0, stand).filter(id => carries(plan, road, decade, id))
     }
 
-    if cut != decade { continue }
+    if not cuts.has(decade) { continue }
     route = network.route(plan.road_to(stand))
     spec before = carried
     for at, road in route {

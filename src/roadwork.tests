@@ -11,7 +11,7 @@ test "a new road is built when it's first needed, and every road on the way out 
   forest.stands[1].road = 1
   forest.stands[2].road = 1
 
-  expect road_jobs(approve(forest, [0, 1, 3, 1])) == [
+  expect road_jobs(approve(forest, [[0], [1], [3], [1]])) == [
     RoadJob { decade: 0, road: 0, builds_road: false, cost: 10, stands: [0] },
     RoadJob { decade: 1, road: 0, builds_road: false, cost: 10, stands: [1, 3] },
     RoadJob { decade: 1, road: 1, builds_road: true, cost: 510, stands: [1] },
@@ -20,4 +20,4 @@ test "a new road is built when it's first needed, and every road on the way out 
   ]
 }
 
-expect road_jobs(approve(row_of([90]), [none])).is_empty()
+expect road_jobs(approve(row_of([90]), [[]])).is_empty()

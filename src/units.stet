@@ -5,6 +5,7 @@ pub const years_per_decade = 10
 
 pub type Years = Int where 0 <= it <= 10_000
 pub type DecadeCount = Int where 1 <= it <= 100
+pub type CutLimit = Int where 1 <= it <= 100
 
 // A planning period. The first is 0 here, and 1 wherever a person reads it.
 pub type Decade = Int where 0 <= it < 100

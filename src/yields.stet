@@ -16,7 +16,7 @@ pub fn Yields.new(forest: Forest) -> Yields {
   var uncut = List<Int>(), regrown = List<Int>()
   for stand in forest.stands {
     for count in 0..=decades {
-      uncut.push(stand.timber_at(none, count))
+      uncut.push(stand.timber_at([], count))
       regrown.push(stand.growth.timber(stand.area, count * years_per_decade))
     }
   }
