@@ -1,9 +1,9 @@
 // Improves a draft by simulated annealing. It tries small random moves, and takes those that help.
 // Early on it also takes some that don't, so that it can find its way out of a dead end.
 import random
-import ./decade_set { DecadeSet, no_decades }
+import ./decade_set { DecadeSet }
 import ./draft { Change, Draft }
-import ./roads { StandId }
+import ./moves { propose }
 
 // What a search is after.
 pub trait Aim {
@@ -52,8 +52,9 @@ pub fn improve<A: Aim>(
       }
 
       loss = aim.loss(draft, move) else continue
-      is_wanted = loss <= 0.0 or rng.float() < (-loss / temperature).exp()
-      if is_wanted and draft.try_move(move) is none { aim.record(move) }
+      if is_wanted(loss, temperature, edit rng) and draft.try_move(move) is none {
+        aim.record(move)
+      }
     }
 
     aim.end_round(draft)
@@ -64,41 +65,11 @@ pub fn improve<A: Aim>(
   best
 }
 
-// Fills `move` with a new decade for one stand, and usually a change that makes room for that.
-fn propose(draft: Draft, edit rng: random.Rng, edit move: List<Change>) {
-  first = random_change(draft, random_stand(draft.available, edit rng), edit rng)
-  neighbors = draft.neighbors[first.stand]
-  move.clear()
-  move.push(first)
-  if rng.chance(0.3) { return }
+// Takes a loss of x temperatures with a chance of e^-x.
+fn is_wanted(loss: F64, temperature: F64, edit rng: random.Rng) -> Bool {
+  if loss <= 0.0 { return true }
+  draw = rng.float()
 
-  // A neighbor makes room in an opening. Any stand can make room in the flow or the old forest.
-  is_neighbor = not neighbors.is_empty() and rng.chance(0.25)
-  other = if is_neighbor {
-    random_stand(neighbors, edit rng)
-  } else {
-    random_stand(draft.available, edit rng)
-  }
-
-  if other == first.stand { return }
-  if rng.chance(0.75) {
-    move[0].to = draft.cuts[other]
-    move.push(Change { stand: other, from: draft.cuts[other], to: first.from })
-  } else {
-    move.push(random_change(draft, other, edit rng))
-  }
-}
-
-fn random_stand(stands: [StandId], edit rng: random.Rng) -> StandId {
-  stands[rng.below(stands.size)]
-}
-
-fn random_change(draft: Draft, stand: StandId, edit rng: random.Rng) -> Change {
-  decades = draft.forest.council.decades
-  choice = rng.below(decades + 1)
-  Change {
-    stand,
-    from: draft.cuts[stand],
-    to: if choice < decades { no_decades.adding(choice) } else { no_decades },
-  }
+  // That chance is below 1 / (1 + x), which rules out most moves more quickly.
+  draw * (temperature + loss) < temperature and draw < (-loss / temperature).exp()
 }

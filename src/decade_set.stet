@@ -13,12 +13,13 @@ pub fn DecadeSet.of(decades: [Decade]) -> DecadeSet {
 
 // The decades in `from..to`.
 pub fn DecadeSet.span(from: DecadeStart, to: DecadeStart) -> DecadeSet {
-  DecadeSet { bits: bits_before(to) & ~bits_before(from) }
+  DecadeSet { bits: bits_before[to] & ~bits_before[from] }
 }
 
-fn bit(start: DecadeStart) -> i128 { i128(1) << start }
+// Reading these is quicker than shifting an i128.
+const bits_before: List<i128> = List.filled_by(101, start => (i128(1) << start) - 1)
 
-fn bits_before(start: DecadeStart) -> i128 { bit(start) - 1 }
+fn bit(decade: Decade) -> i128 { bits_before[decade] + 1 }
 
 fn DecadeSet.low(self) -> u64 { u64.wrap(@bits) }
 
@@ -44,8 +45,12 @@ pub fn DecadeSet.adding(self, decade: Decade) -> DecadeSet {
   DecadeSet { bits: @bits | bit(decade) }
 }
 
+pub fn DecadeSet.without(self, decade: Decade) -> DecadeSet {
+  DecadeSet { bits: @bits & ~bit(decade) }
+}
+
 pub fn DecadeSet.before(self, start: DecadeStart) -> DecadeSet {
-  DecadeSet { bits: @bits & bits_before(start) }
+  DecadeSet { bits: @bits & bits_before[start] }
 }
 
 pub fn DecadeSet.union(self, other: DecadeSet) -> DecadeSet {
@@ -54,6 +59,11 @@ pub fn DecadeSet.union(self, other: DecadeSet) -> DecadeSet {
 
 pub fn DecadeSet.difference(self, other: DecadeSet) -> DecadeSet {
   DecadeSet { bits: @bits & ~other.bits }
+}
+
+// The same set, except that it has the other's decades wherever `within` has one.
+pub fn DecadeSet.taking(self, other: DecadeSet, within: DecadeSet) -> DecadeSet {
+  DecadeSet { bits: (@bits & ~within.bits) | (other.bits & within.bits) }
 }
 
 // For each of the others, the first later decade that's in this set and not among them.

@@ -12,6 +12,10 @@ test "a set of decades agrees with a plain list" (
   expect set.before(start).list() == plain.filter(member => member < start)
   expect set.union(DecadeSet.of(other)) == DecadeSet.of(one + other)
   expect set.difference(DecadeSet.of(other)).list() == plain.filter(member => not other.has(member))
+  expect set.without(decade).list() == plain.filter(member => member != decade)
+
+  mixed = plain.filter(member => member >= start) + other.filter(member => member < start)
+  expect set.taking(DecadeSet.of(other), DecadeSet.span(0, start)) == DecadeSet.of(mixed)
 
   following = other.filter_map(
     earlier => plain.first_where(member => member > earlier and not other.has(member))

@@ -32,7 +32,18 @@ pub fn each_decade(move: [Change], visit: fn(Decade)) {
 }
 
 // Puts a draft's cuts in the form that plan.stet checks.
-pub fn as_schedule(cuts: [DecadeSet]) -> List<Cuts> { cuts.map(decades => decades.list()) }
+pub fn as_schedule(cuts: [DecadeSet]) -> List<Cuts> { cuts.map(decades => as_cuts(decades)) }
+
+fn as_cuts(decades: DecadeSet) -> Cuts {
+  var cuts: Cuts = []
+  for decade in 0..100 {
+    invariant every cut in cuts { cut < decade }
+
+    if decades.has(decade) { cuts.push(decade) }
+  }
+
+  cuts
+}
 
 pub type Draft {
   pub readonly forest: Forest,
@@ -152,7 +163,7 @@ pub fn Draft.allows(self, stand: StandId, cuts: DecadeSet) -> Bool {
 }
 
 // The fewest decades from one cut of a stand to its next.
-fn Draft.rotation(self) -> Int {
+pub fn Draft.rotation(self) -> Int {
   1 + @forest.council.min_harvest_age.ceil_div(years_per_decade)
 }
 

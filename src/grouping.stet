@@ -224,6 +224,7 @@ fn typical_road_cost(draft: Draft, traffic: Traffic, cost: fn(Road) -> Int) -> F
 // A road's real cost only falls when its last stand leaves, which gives a search nothing to follow.
 // So it's charged by the fourth root of its stands, and they drift toward its busier decades.
 fn added_charge(cost: Int, stands: Int, added: Int) -> F64 {
+  if cost == 0 or added == 0 { return 0.0 }
   F64(cost) * (F64(stands + added).sqrt().sqrt() - F64(stands).sqrt().sqrt())
 }
 

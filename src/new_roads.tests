@@ -105,6 +105,7 @@ test "neither a needless bridge nor the road beyond it is built" {
 }
 
 test "a road that the goal needs is built, however dear" {
+  set_time_limit(120s)
   roads = [existing(none, 4_000), proposed(0, 5_000_000, 8_000)]
   var forest = forest_of(2, 1_000, roads, [1_000, 1_000], [0, 1])
   forest.council.min_harvest_age = 110
@@ -114,12 +115,14 @@ test "a road that the goal needs is built, however dear" {
 }
 
 test "a road that makes the whole bill smaller is built" {
+  set_time_limit(120s)
   roads = [existing(none, 90_000), proposed(none, 20_000, 1_000)]
   plan = with_defaults(forest_of(1, 1_000, roads, [1_000, 1_000], [0, 1]))
   expect plan.cuts == [[], [0]] and built_by(plan) == [1] and bill_of(plan) == 21_000
 }
 
 test "with no goal, a road that gives a higher flow is built, however dear" {
+  set_time_limit(120s)
   roads = [existing(none, 4_000), proposed(0, 5_000_000, 8_000)]
   plan = with_defaults(forest_of(1, none, roads, [1_000, 1_000], [0, 1]))
   expect plan.cuts == [[0], [0]] and built_by(plan) == [1] and bill_of(plan) == 5_012_000

@@ -1,6 +1,6 @@
 import ./forest { Stand }
 import ./growth { GrowthPoint, GrowthTable }
-import ./model { any_forest, flow_of, keeps_rules, random_forest, uncut }
+import ./model { any_forest, flow_of, keeps_rules, random_forest, timber_left, uncut }
 import ./roads { Network, Road }
 import ./roadwork { road_jobs }
 import ./samples { existing_road, proposed_road, row_of, square_of, stand_aged }
@@ -129,6 +129,10 @@ fn Plan.road_cost(self) -> Int { road_jobs(self).sum(job => job.cost) }
 // In a few dozen rounds, the grouping often ends in a local best, with two roads sharing decades.
 fn well_grouped(forest: Forest, seed: Int) -> Plan { make_plan(forest, rounds: 400, seed: seed) }
 
+fn full_at(age: Years) -> Frozen<GrowthTable> {
+  Frozen.of(GrowthTable { points: [GrowthPoint { age, stocking: 100 }] })
+}
+
 test "the stands on one road are cut in one decade" {
   var forest = row_of([100; 16])
   forest.borders = []
@@ -147,6 +151,38 @@ test "a costly road that may not be built doesn't scatter the work on the rest" 
   for id in 0..16 { forest.stands[id].road = id % 4 }
   forest.stands[16].is_protected = true
   expect road_jobs(well_grouped(forest, each(1..=3))).size == 4
+}
+
+test "the stands on one road are cut together in each rotation" {
+  var forest = row_of([100; 8])
+  forest.borders = []
+  forest.network = Network { roads: List.filled(4, existing_road(none)) }
+  forest.council.decades = 8
+  forest.council.min_harvest_age = 30
+  forest.council.max_cuts_per_stand = 2
+  for id in 0..8 {
+    forest.stands[id].road = id % 4
+    forest.stands[id].growth = full_at(30)
+  }
+
+  plan = well_grouped(forest, each(1..=3))
+  expect plan.flow() == [2_000; 8] and road_jobs(plan).size == 8
+}
+
+test "no road is built if later cuts can meet the goal without it" {
+  var forest = row_of([100; 12])
+  forest.network = Network { roads: [existing_road(none), proposed_road(0, [])] }
+  forest.council.decades = 12
+  forest.council.min_harvest_age = 30
+  forest.council.max_cuts_per_stand = 3
+  forest.council.timber_goal = 1_000
+  for id in 0..12 {
+    forest.stands[id].road = Size(id >= 4)
+    forest.stands[id].growth = full_at(30)
+  }
+
+  plan = well_grouped(forest, each(1..=3))
+  expect plan.flow() == [1_000; 12] and plan.road_cost() == 120
 }
 
 test "no road is built if the goal can be met without it" {
@@ -182,9 +218,15 @@ fn best_leanest_decade(forest: Forest, cuts: [Cuts]) -> Int {
     return approve(forest, cuts).flow().sorted()[0] catch _ { -1 }
   }
 
-  var best = best_leanest_decade(forest, cuts + [[]])
+  var choices: List<Cuts> = [[]], best = -1
   for decade in 0..forest.council.decades {
-    best = max(best, best_leanest_decade(forest, cuts + [[decade]]))
+    choices += choices
+      .filter(choice => choice.size < forest.council.max_cuts_per_stand)
+      .map(choice => choice + [decade])
+  }
+
+  for choice in choices {
+    best = max(best, best_leanest_decade(forest, cuts + [choice]))
   }
 
   best
@@ -198,6 +240,21 @@ test "in a tiny forest, no schedule does better for the leanest decade" {
   forest.council.timber_tolerance_percent = 0
 
   // This is far below the command's default, but a few dozen rounds can end in a local best.
+  leanest = make_plan(forest, rounds: 300, seed: 1).flow().sorted()[0] catch _ { -1 }
+  expect leanest == best_leanest_decade(forest, [])
+}
+
+test "nor does one with later cuts, and timber to be left" {
+  var rng = random.new(each(0..20))
+  var forest = random_forest(edit rng, 4)
+  forest.council.decades = 4
+  forest.council.max_cuts_per_stand = 2
+  forest.council.min_harvest_age = 10
+  forest.council.min_old_forest_area = 0
+  forest.council.min_timber_left = timber_left(forest, uncut(forest), 3) / 4
+  forest.council.timber_goal = none
+  forest.council.timber_tolerance_percent = 0
+
   leanest = make_plan(forest, rounds: 300, seed: 1).flow().sorted()[0] catch _ { -1 }
   expect leanest == best_leanest_decade(forest, [])
 }
