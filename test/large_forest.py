@@ -24,6 +24,13 @@ COUNCIL = {
     "timber_goal": 6000 * SIDE * SIDE // DECADES,
 }
 
+# Twice as many decades, at a goal that one cut of each stand couldn't meet.
+WITH_ROTATIONS = COUNCIL | {
+    "decades": min(2 * DECADES, 100),
+    "max_cuts_per_stand": 3,
+    "min_timber_left": 8000 * SIDE * SIDE,
+}
+
 Stand = collections.namedtuple("Stand", "area age growth_table road protected")
 Road = collections.namedtuple("Road", "joins status build_cost open_cost crosses")
 
@@ -52,14 +59,14 @@ def write_csv(name, header, rows):
         csv.writer(file).writerows([header, *rows])
 
 
-def write_forest(stands, roads, borders):
+def write_forest(council, stands, roads, borders):
     os.makedirs("forest", exist_ok=True)
     write_csv("stands", ["stand", *Stand._fields], [(name, *row) for name, row in stands.items()])
     write_csv("roads", ["road", *Road._fields], [(name, *row) for name, row in roads.items()])
     write_csv("neighbors", ["stand", "neighbor"], borders)
     write_csv("growth", ["growth_table", "age", "volume"], [("fir", 150, 750)])
     with open("forest/council.json", "w") as file:
-        json.dump(COUNCIL, file)
+        json.dump(council, file)
 
 
 def printed(table):
@@ -84,25 +91,28 @@ def way_out(roads, road):
         road = roads[road].joins
 
 
-def audit(stands, roads, borders):
+def audit(council, stands, roads, borders):
     neighbors = collections.defaultdict(set)
     for one, other in borders:
         neighbors[one].add(other)
         neighbors[other].add(one)
 
     harvests, decades = printed("harvests"), printed("decades")
-    assert len(decades) == DECADES
-    assert len({row["stand"] for row in harvests}) == len(harvests), "a stand is cut twice"
+    assert len(decades) == council["decades"]
+    assert len({(row["stand"], row["decade"]) for row in harvests}) == len(harvests)
+    cut_counts = collections.Counter(row["stand"] for row in harvests)
+    assert max(cut_counts.values()) == council.get("max_cuts_per_stand", 1)
+    assert int(decades[-1]["timber_left"]) >= council.get("min_timber_left", 0)
 
     ages = {name: stand.age for name, stand in stands.items()}
     built = {name for name, road in roads.items() if road.status == "existing"}
     for row in decades:
         cut = {harvest["stand"] for harvest in harvests if harvest["decade"] == row["decade"]}
         assert not any(stands[name].protected for name in cut)
-        assert all(ages[name] >= COUNCIL["min_harvest_age"] for name in cut)
+        assert all(ages[name] >= council["min_harvest_age"] for name in cut)
         timber = sum(stands[name].area * 5 * min(ages[name], 150) for name in cut)
         assert int(row["timber"]) == timber, row
-        assert abs(timber - COUNCIL["timber_goal"]) * 50 <= COUNCIL["timber_goal"], row
+        assert abs(timber - council["timber_goal"]) * 50 <= council["timber_goal"], row
 
         used = {road for name in cut for road in way_out(roads, stands[name].road)}
         assert not any(stands[roads[road].crosses].protected for road in used - built)
@@ -111,17 +121,18 @@ def audit(stands, roads, borders):
         built |= used
 
         ages.update(dict.fromkeys(cut, 0))
-        open_stands = [name for name in stands if ages[name] < COUNCIL["regrowth_years"]]
+        open_stands = [name for name in stands if ages[name] < council["regrowth_years"]]
         openings = list(opening_areas(stands, neighbors, open_stands))
-        old = sum(stands[name].area for name in stands if ages[name] >= COUNCIL["old_forest_age"])
+        old = sum(stands[name].area for name in stands if ages[name] >= council["old_forest_age"])
         assert float(row["open_ground"]) == sum(openings), row
-        assert float(row["largest_opening"]) == max(openings) <= COUNCIL["max_opening_area"], row
-        assert float(row["old_forest"]) == old >= COUNCIL["min_old_forest_area"], row
+        assert float(row["largest_opening"]) == max(openings) <= council["max_opening_area"], row
+        assert float(row["old_forest"]) == old >= council["min_old_forest_area"], row
         ages = {name: 0 if name in cut else age + 10 for name, age in ages.items()}
         left = sum(stands[name].area * 5 * min(age, 150) for name, age in ages.items())
         assert int(row["timber_left"]) == left, row
 
 
 forest = make_forest()
-write_forest(*forest)
-audit(*forest)
+for limits in [COUNCIL, WITH_ROTATIONS]:
+    write_forest(limits, *forest)
+    audit(limits, *forest)

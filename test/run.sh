@@ -30,6 +30,15 @@ sed 's/30000/25000/' "$example/council.json" > lower/council.json
 test "$(grep -c ' met ' lower_plan)" = 10
 test "$(grep -c ' build ' lower_plan)" = 0
 
+# Later cuts meet a goal for 30 decades, and leave the timber. slow/example_rotations.py tries more.
+cp -R "$example" rotations
+settings='"timber_tolerance_percent": 5, "max_cuts_per_stand": 4, "min_timber_left": 330000'
+sed "s/\"decades\": 10/\"decades\": 30/; s/30000/26000, $settings/" "$example/council.json" \
+  > rotations/council.json
+"$PROGRAM" rotations --csv decades > rotations.csv
+test "$(grep -c ',met,' rotations.csv)" = 30
+test "$(awk -F, 'END { print $8 }' rotations.csv)" -ge 330000
+
 # A plan that couldn't be written in full isn't taken for a finished one.
 if test -c /dev/full; then
   status=0
