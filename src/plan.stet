@@ -146,6 +146,7 @@ pub fn approve(forest: Forest, cuts: [Cuts]) -> Plan {
 
 // The plan that cuts nothing. It fails if the forest breaks a limit as it stands.
 pub fn untouched(forest: Forest) -> Plan {
+  claim succeeds == keeps_limits(forest, no_cuts(forest))
   claim if succeeds { identical(result.forest, forest) }
   claim if fails Breach(breach) { breach.is_true_of(forest, no_cuts(forest)) }
 

@@ -1,4 +1,4 @@
-// Chooses a decade for each stand, in four stages. The first steadies the timber. The second
+// Chooses when to cut each stand, in four stages. The first steadies the timber. The second
 // groups work by road, and the third tries doing without each new road, both within the council's
 // tolerance for timber. The fourth steadies the timber again, on just the roads that are left. So
 // the council never has to put a price on timber.
@@ -12,8 +12,9 @@ import ./grouping { CheapRoads, FlowOnOpenRoads, Targets }
 import ./plan { Breach, Plan, approve, keeps_limits, no_cuts, untouched }
 import ./sparing { spare_roads }
 
-// Fails only if the forest breaks a limit before anything is cut.
+// Fails just when the forest breaks a limit before anything is cut.
 pub fn make_plan(forest: Forest, rounds: Size, seed: Int) -> Plan {
+  claim succeeds == keeps_limits(forest, no_cuts(forest))
   claim if succeeds { identical(result.forest, forest) }
   claim if fails Breach(breach) { breach.is_true_of(forest, no_cuts(forest)) }
   claim if fails Breach(breach) and breach is not :too_little_timber_left(_) {
