@@ -1,6 +1,6 @@
 # harvest
 
-Schedules forest stands for harvest over many decades, within the limits that a council sets. It keeps the flow of timber steady, waits for cut neighbors to regrow, groups work that needs the same road, and avoids new roads that the timber doesn't need. It reports each decade's timber, open ground and old forest, then every cut and road job, and why each other stand is left standing.
+Schedules forest stands for harvest over many decades, within the limits that a council sets. It keeps the flow of timber steady, waits for cut neighbors to regrow, groups work that needs the same road, and avoids new roads that the timber doesn't need. It can cut a regrown stand again, and leave timber standing at the end. It reports each decade's timber, open ground, old forest and timber left, then every cut and road job, and why each other stand is left standing.
 
     stet build -o tmp/harvest
     tmp/harvest example                          # the whole report
@@ -9,7 +9,7 @@ Schedules forest stands for harvest over many decades, within the limits that a 
 
 The same files and options give the same plan. The command exits with 0 for a plan, even one that misses the timber goal, 1 if the forest breaks a limit before anything is cut, 2 for bad input, and 3 if output was lost.
 
-At the default of 10,000 rounds, the example takes a few seconds, 5,000 stands take 5 to 20 seconds, and 100,000 up to about 25 minutes. If one opening may hold a thousand stands, it can take twenty times as long.
+At the default of 10,000 rounds, the example takes a few seconds, 5,000 stands take 5 to 30 seconds, and 100,000 up to about half an hour. Later cuts can take up to twice as long. If one opening may hold a thousand stands, it can take twenty times as long.
 
 ## The forest's folder
 
@@ -25,6 +25,8 @@ It has five files, like those in [example/](example). Use any units of area, vol
 | `min_harvest_age` | The youngest that a stand may be cut |
 | `timber_goal` | Optional: the volume wanted in each decade. Without it, the plan seeks the highest steady flow |
 | `timber_tolerance_percent` | Optional, and 2 by default: how close to the goal counts as meeting it, and how far a decade's timber may move to save road work |
+| `max_cuts_per_stand` | Optional, from 1 to 100, and 1 by default: how many times a stand may be cut, once in a decade at most |
+| `min_timber_left` | Optional, and 0 by default: the timber left that the last decade has to have |
 
 | File | Columns |
 |-|-|
@@ -32,6 +34,14 @@ It has five files, like those in [example/](example). Use any units of area, vol
 | neighbors.csv | `stand` and `neighbor`, for each pair that touch. One direction is enough |
 | growth.csv | `growth_table`, `age`, and the `volume` on one unit of area at that age |
 | roads.csv | `road`, the road that it `joins` (blank at the public highway), `status` (existing or proposed), `build_cost` (paid once), `open_cost` (paid in each decade of use), and the stands that it `crosses`, with `;` between them |
+
+## Planning for generations
+
+A stand regrows on its own growth table, from the end of its latest cut's decade. Cut in decade 1, it's 0 at the start of decade 2, and 70 at the start of decade 9. That age decides whether it may be cut again, and its timber. Every rule for a first cut holds for a later one, and each cut has its own row in the harvests. Only a stand that's never cut is listed as left standing.
+
+A decade's timber left is what cutting every stand would give at the start of the next decade. Young, protected and roadless stands count too. `min_timber_left` applies to the last decade alone, and earlier ones may have less. Like old forest, it comes before the timber goal and road costs.
+
+If the uncut forest would leave less than that, there's no plan. This is the one refusal that doesn't mean that no schedule could keep the limits: where a growth table falls with age, cutting a stand and letting it regrow might have left more.
 
 ## When a plan builds a road
 
@@ -47,15 +57,16 @@ The program has no map. Stands touch, and roads cross them, only where the files
 
 **Checked on every run.** The search isn't proved. Its schedule goes through a separate check, and if that fails, the program stops without printing a plan. It's **proved** that in any schedule that passes:
 - No protected stand is cut, and no new road on the way out from a cut crosses one.
-- Each stand that's cut has a road, and is old enough.
+- Each stand that's cut has a road, and is old enough at every cut. None is cut more often than allowed, or twice in a decade.
 - No group of touching stands that haven't regrown is larger than the limit, in any decade.
 - The required old forest stands in every decade.
+- The required timber is left after the last decade.
 
 **Also proved:**
-- **Ages.** The way they're counted misses no open ground and overstates no old forest, whichever year of its decade a stand is cut in. It's no stricter than a cut on the decade's last day calls for.
+- **Ages.** The way they're counted misses no open ground, overstates no old forest, and lets no stand be cut before it has grown or regrown to harvest age, whichever years of their decades the crews pick. It's no stricter than a cut on the decade's last day calls for.
 - **Input.** If the files are accepted, the forest has just the stands, protected marks, neighbors, growth points, roads and crossings that their rows give, each tied to the stand, table or road that the row names. The proof starts from the rows and the council's settings. Reading those from the files' text, and that good files are accepted, are only tested.
-- **Refusals.** The check passes every schedule that keeps the limits. A forest gets no plan only if no schedule could keep them. The opening or the shortage of old forest that's named is really there, in that decade and with that area.
-- **Timber.** A stand's timber is its area times the volume on its growth table's line, to the nearest whole unit. A decade's timber counts each of its cuts once. It meets the goal just when it's within the tolerance.
+- **Refusals.** The check passes every schedule that keeps the limits. A forest gets no plan just when it breaks one with nothing cut. Unless that's the timber left, no schedule could keep them. The opening or the shortage of old forest that's named is really there, in that decade and with that area. Too little timber left is named only if the uncut forest keeps the other limits, and with its true figure.
+- **Timber.** A stand's timber is its area times the volume on its growth table's line, to the nearest whole unit. A decade's timber counts each of its cuts once, at the stand's age when the decade starts, and meets the goal just when it's within the tolerance. Its timber left counts every stand once, at its age when the next decade starts.
 - **Ground.** Each decade's open ground and old forest are the total areas of the stands that are open or old in it. Its largest opening is a real one, and none is larger.
 - **Road work.** A road has one job in each decade that it carries timber, with the right stands and cost, and no other jobs. A proposed road is built once, in the first of those decades, and never across a protected stand.
 - **Left standing.** The reasons that depend on the stand alone are true: it's protected, has no road, is behind a new road that would cross a protected stand, is too large, is too young or has no timber. A stand of which any of those is true is always given one of them.
@@ -64,9 +75,10 @@ These proofs are about runs that finish, and don't rule out a crash. They stop a
 
 **Only tested:**
 - Reading the text of the files. Random forests are written to them, with shuffled rows and columns and confusing names, and have to be read back the same. With a second column of neighbors or crossings, or with stray quotation marks, they have to be refused.
-- The tables and messages, including the sums for a decade's road cost and a road's timber. The command is run on random forests' files, and every cell of its four CSV tables is compared with a slow model of the rules. The layout of the text report is checked on one plan that was worked out by hand, and a separate script audits a plan for 4,900 stands.
-- The reasons that depend on the rest of the plan: needed as old forest, too large an opening, or allowed but not chosen. The model tries each stand in each decade.
+- The tables and messages, including the sums for a decade's road cost and a road's timber. The command is run on random forests' files, and every cell of its four CSV tables is compared with a slow model of the rules. The layout of the text report is checked on one plan that was worked out by hand, and a separate script audits plans for 4,900 stands, with and without later cuts.
+- The reasons that depend on the rest of the plan: needed as old forest, too large an opening, needed for the timber left, or allowed but not chosen. The model tries each stand in each decade.
 - The search: that its schedules pass the check, cut no stand that has no timber, keep the flow steady and save road work. It finds a good plan, which may not be the best one, so a goal that's narrowly missed may be met with another seed or more rounds. The example's road bill runs from about 160,000 to 260,000 by seed, and a few seeds meet its goal with no new road. Grouping can be weaker where one usable road costs far more than all the others.
+- Later cuts. The leanest decade is compared with every schedule of tiny forests. [slow/example_rotations.py](slow/example_rotations.py) gives the example 30 decades, a tolerance of 5% and up to 4 cuts. It checks that seeds 1 to 5 meet a goal of 30,000, and one of 26,000 that leaves 330,000, in at most three times the time with neither setting.
 - New roads. Doing without one keeps the timber within the tolerance, and never raises the bill. The roads that are built are compared with every schedule of tiny forests, and with a hidden schedule in forests of 32 and 224 stands. [slow/example_roads.py](slow/example_roads.py) checks that on seeds 1 to 10, the example builds no road at a goal of 22,000, 25,000 or 27,000, and at most one at 30,000.
 
 [NOTES.md](NOTES.md) has the finer rules.
