@@ -37,8 +37,6 @@ pub fn as_schedule(cuts: [DecadeSet]) -> List<Cuts> { cuts.map(decades => as_cut
 fn as_cuts(decades: DecadeSet) -> Cuts {
   var cuts: Cuts = []
   for decade in 0..100 {
-    invariant every cut in cuts { cut < decade }
-
     if decades.has(decade) { cuts.push(decade) }
   }
 

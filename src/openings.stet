@@ -44,7 +44,6 @@ pub fn largest_opening(forest: Forest, cuts: [Cuts], decade: Decade) -> Opening 
     // Openings are found whole, so one that has a stand among those found has been measured.
     invariant splits_no_opening(neighbors, is_found)
     invariant every id in 0..start { is_found[id] or not is_open[id] }
-    invariant is_opening(forest, cuts, decade, largest.stands)
     invariant every group: List<StandId> {
       if is_opening(forest, cuts, decade, group) and group.size > 0 and is_found[group[0]] {
         area_of(forest, group) <= largest.area.units
@@ -137,7 +136,6 @@ fn spread_from(start: StandId, neighbors: [List<StandId>], edit is_found: [Bool]
   var stands: List<StandId> = [start], next = 0
   is_found[start] = true
   while next < stands.size {
-    invariant every id in stands { not (old is_found)[id] }
     invariant every done in 0..next {
       every other in neighbors[stands[done]] { is_found[other] }
     }
@@ -146,7 +144,6 @@ fn spread_from(start: StandId, neighbors: [List<StandId>], edit is_found: [Bool]
     for at, neighbor in neighbors[current] {
       invariant is_connected(neighbors, stands) and are_different(stands)
       invariant every id, found in is_found { found == ((old is_found)[id] or stands.has(id)) }
-      invariant every id in stands { not (old is_found)[id] }
 
       invariant every done in 0..at { is_found[neighbors[current][done]] }
 

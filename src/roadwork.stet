@@ -96,12 +96,6 @@ pub fn road_jobs(plan: Plan) -> List<RoadJob> {
       invariant are_in_order(jobs)
         and every job in jobs { job.is_right_for(plan) and job.is_before(decade, id) }
 
-      invariant every earlier in 0..decade {
-        every road in 0..roads.size {
-          if is_used(plan, road, earlier) { has_job(jobs, road, earlier) }
-        }
-      }
-
       invariant every road in 0..id {
         if is_used(plan, road, decade) { has_job(jobs, road, decade) }
       }
