@@ -44,6 +44,7 @@ pub data Stand {
   growth: Frozen<GrowthTable>,
   road: RoadId?,
   is_protected: Bool,
+  is_sold: Bool = false,  // Its buyer will cut it in the first decade.
 }
 
 pub data Forest {

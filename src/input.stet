@@ -30,6 +30,7 @@ data StandRow is csv.Csv {
   growth_table: Text,
   road: Text?,
   protected: Bool,
+  sold: Bool?,
 }
 
 data NeighborRow is csv.Csv { stand: Text, neighbor: Text }
@@ -64,7 +65,7 @@ pub fn parse(sources: Sources) -> Forest {
     fail InputError { source: :council, message: "{e}" }
   }
 
-  stands = read_rows<StandRow>(:stands, sources.stands)
+  stands = read_rows<StandRow>(:stands, sources.stands, optional_columns: ["sold"])
   stand_names = Set.of(stands.map(entry => entry.1.stand))
   neighbor = StandColumn { heading: "neighbor", stem: "neighbo", stand_names }
   crosses = StandColumn { heading: "crosses", stem: "cross", stand_names }
@@ -130,14 +131,16 @@ fn read_rows<T: csv.Csv + Owned>(
   source: Source,
   text: Str,
   spills: StandColumn? = none,
+  optional_columns: [Str] = [],
 ) -> List<(Place, T)> {
+  options = csv.RecordOptions { allow_missing: optional_columns, trim_cells: true }
   var rows = List<(Place, T)>()
   {
     var reader = csv.named_reader(text, ',')
     refuse_swallowed_rows(reader.names, Place { source, line: 1 })
     reader.rename_columns(name => name.trim().lower_ascii())
     for column in csv.column_names<T>() {
-      if not reader.names.has(column) {
+      if not reader.names.has(column) and not optional_columns.has(column) {
         fail InputError { source, message: "there is no column \"{column}\"" }
       }
     }
@@ -148,7 +151,7 @@ fn read_rows<T: csv.Csv + Owned>(
       place = Place { source, line: reader.line }
       refuse_swallowed_rows(reader.row, place)
       if spills is some(column) { column.refuse_spills(reader, place) }
-      rows.push((place, reader.decode<T>(csv.RecordOptions { trim_cells: true })))
+      rows.push((place, reader.decode<T>(options)))
     }
   } catch e {
     fail match e {

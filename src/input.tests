@@ -234,6 +234,32 @@ test "whether a stand is protected has to be said plainly" {
   expect complaint(:stands, "yes", "maybe") == "protected: must be true or false, on line 3"
 }
 
+// The sample, with these cells as the first stand's marks.
+fn marked(protected: Str, sold: Str) -> Sources {
+  stands = "stand,area,age,growth_table,road,protected, Sold\n"
+    + "A,12.5,80,fir,spur,{protected},{sold}\nB,9,300,fir,,yes,no\n"
+  Sources { ..sample(), stands }
+}
+
+test "a stand isn't sold if the column is missing, or its cell is blank" {
+  expect not parse(sample()).stands.any(stand => stand.is_sold)
+  expect not parse(marked("no", each("", " ", `""`))).stands[0].is_sold
+}
+
+test "sold takes the same words as protected" {
+  word = each("yes", "no", "Y", "n", " TRUE ", "False", "1", "0", "t", "on", "x", "-", "null", "2")
+  as_protected: Bool? = parse(marked(word, "no")).stands[0].is_protected catch _ { none }
+  as_sold: Bool? = parse(marked("no", word)).stands[0].is_sold catch _ { none }
+  expect as_sold == as_protected
+}
+
+test "any other word for sold is refused" {
+  expect parse(marked("no", "pending")) fails InputError {
+    source: :stands,
+    message: "sold: must be true or false, on line 2",
+  }
+}
+
 test "a number outside its range is refused" {
   expect complaint(:stands, "12.5", each("0", "-1", "1000001"))
     == "area: must be 0.01 to 1000000, on line 2"

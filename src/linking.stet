@@ -69,7 +69,15 @@ fn StandRow.to_stand(
   growth =
     tables.get(@growth_table) else fail place.error("there is no growth table \"{@growth_table}\"")
   road = @road.map(name => road_names.id_of(name, place))
-  Stand { name: @stand, area: @area, age: @age, growth, road, is_protected: @protected }
+  Stand {
+    name: @stand,
+    area: @area,
+    age: @age,
+    growth,
+    road,
+    is_protected: @protected,
+    is_sold: @sold else false,
+  }
 }
 
 fn link_borders(rows: [(Place, NeighborRow)], stand_names: Names) -> List<(StandId, StandId)> {
@@ -239,6 +247,7 @@ spec fn StandRow.describes(self, stand: Stand, road_names: [Text]) -> Bool {
     and stand.area == @area
     and stand.age == @age
     and stand.is_protected == @protected
+    and stand.is_sold == (@sold == true)
     and is_same_road(@road, stand.road, road_names)
 }
 
