@@ -2,7 +2,9 @@
 // headings, and in no particular order.
 import ./files { road_name }
 import ./forest { Council, Cuts, Forest }
-import ./model { age_after, ground_in, reason_standing, timber_left, timber_of, uncut, way_out }
+import ./model {
+  age_after, ground_in, just_sold, reason_barred, reason_standing, timber_left, timber_of, way_out,
+}
 import ./roads { StandId }
 
 pub type Rows = List<List<Text>>
@@ -83,28 +85,47 @@ fn outcome(council: Council, timber: Int) -> Text {
 // are named in between.
 pub fn expected_refusal(forest: Forest) -> (Text, Text)? {
   council = forest.council
+  var sold = List<Text>()
+  for stand in forest.stands {
+    if not stand.is_sold { continue }
+    sold.push(stand.name)
+    barred = reason_barred(forest, stand)
+    if barred is none and stand.age >= council.min_harvest_age { continue }
+    return (
+      "harvest: no plan can keep the limits: sold stand {stand.name} may not be cut in decade 1: ",
+      "{barred else "too young"}\n",
+    )
+  }
+
+  even_if = if sold.is_empty() {
+    "even if nothing is cut"
+  } else {
+    "even if only the sold stands are cut"
+  }
+
+  end = if sold.is_empty() { "\n" } else { ". Sold: {sold.join(", ")}\n" }
   for decade in 0..council.decades {
-    ground = ground_in(forest, uncut(forest), decade)
-    start = "harvest: no plan can keep the limits: even if nothing is cut, decade {decade + 1} has"
+    ground = ground_in(forest, just_sold(forest), decade)
+    start = "harvest: no plan can keep the limits: {even_if}, decade {decade + 1} has"
     if ground.largest_opening > council.max_opening_area {
       return (
         "{start} an opening of {ground.largest_opening} (",
-        "), and the limit is {council.max_opening_area}\n",
+        "), and the limit is {council.max_opening_area}{end}",
       )
     }
 
     if ground.old_forest < council.min_old_forest_area {
       return (
         "{start} {ground.old_forest} of old forest, ",
-        "and {council.min_old_forest_area} is required\n",
+        "and {council.min_old_forest_area} is required{end}",
       )
     }
   }
 
-  left = timber_left(forest, uncut(forest), council.decades - 1)
+  left = timber_left(forest, just_sold(forest), council.decades - 1)
   if left >= council.min_timber_left { return none }
   (
-    "harvest: no plan: even if nothing is cut, the timber left is {left}, ",
-    "and {council.min_timber_left} is required\n",
+    "harvest: no plan: {even_if}, the timber left is {left}, ",
+    "and {council.min_timber_left} is required{end}",
   )
 }

@@ -47,7 +47,10 @@ pub type Draft {
   pub readonly forest: Forest,
   pub readonly cuts: List<DecadeSet>,
 
-  // For each stand, the first decade in which it could be cut, if there is one.
+  // For each stand, the cuts that no move may take away.
+  sold: List<DecadeSet>,
+
+  // For each stand, the first decade in which the search could add a cut, if there is one.
   pub readonly earliest: List<Decade?>,
 
   // The stands that have such a decade.
@@ -90,6 +93,7 @@ pub fn Draft.new(plan: Plan) -> Draft {
   Draft {
     forest,
     cuts,
+    sold: forest.stands.map(stand => DecadeSet.of(stand.sold_cuts())),
     earliest,
     available,
     timber: List.filled_by(decades, decade => plan.timber(decade)),
@@ -107,8 +111,16 @@ pub fn Draft.new(plan: Plan) -> Draft {
 }
 
 fn earliest_cut(forest: Forest, id: StandId) -> Decade? {
-  if obstacle(forest, id) is not none { return none }
-  forest.council.first_harvest(forest.stands[id])
+  stand = forest.stands[id]
+
+  // A sold stand's cut has been approved, so it has no obstacle to another but the council's count.
+  may_add = if stand.is_sold {
+    forest.council.max_cuts_per_stand > 1
+  } else {
+    obstacle(forest, id) is none
+  }
+
+  if may_add { forest.council.first_harvest(stand, stand.sold_cuts()) } else { none }
 }
 
 // The decades in which a stand with these cuts is, at some time, below the age.
@@ -136,7 +148,7 @@ fn Draft.added_timber(self, change: Change, decade: Decade) -> Int {
 pub fn Draft.best_yield(self, stand: StandId) -> Int {
   var best = 0
   for decade in 0..@forest.council.decades {
-    best = max(best, @yields.at(stand, no_decades, decade))
+    best = max(best, @yields.at(stand, @sold[stand], decade))
   }
 
   best
@@ -147,12 +159,14 @@ pub fn Draft.road_to(self, stand: StandId) -> RoadId {
 }
 
 // Whether the stand itself allows this, whatever becomes of the others. Ground is never cleared for
-// no timber.
+// no timber, unless it's sold.
 pub fn Draft.allows(self, stand: StandId, cuts: DecadeSet) -> Bool {
   if cuts.size() > @forest.council.max_cuts_per_stand { return false }
+  if not @sold[stand].difference(cuts).is_empty() { return false }
 
-  var ready: Int = @earliest[stand] else return cuts.is_empty()
-  for cut in cuts {
+  chosen = cuts.difference(@sold[stand])
+  var ready: Int = @earliest[stand] else return chosen.is_empty()
+  for cut in chosen {
     if cut < ready or @yields.at(stand, cuts, cut) == 0 { return false }
     ready = cut + @rotation()
   }
@@ -199,19 +213,20 @@ pub fn Draft.adopt(edit self, cuts: [DecadeSet]) {
   if @try_move(move) is not none { panic("the search broke one of the council's limits") }
 }
 
-pub fn Draft.clear(edit self) { @adopt(List.filled(@cuts.size, no_decades)) }
+// Drops every cut that isn't sold.
+pub fn Draft.clear(edit self) { @adopt(@sold) }
 
-// Drops the stands' cuts, and allows them no others.
+// Drops the stands' cuts, unless they're sold, and allows them no others.
 pub fn Draft.withhold(edit self, stands: [StandId]) {
   for stand in stands {
-    @apply(Change { stand, from: @cuts[stand], to: no_decades })
+    @apply(Change { stand, from: @cuts[stand], to: @sold[stand] })
     @earliest[stand] = none
   }
 
   @available = @available.filter(stand => @earliest[stand] is not none)
 
   // Where a growth table falls with age, the other cuts may have relied on the regrowth from these.
-  // The uncut forest leaves enough, or it would have had no plan.
+  // The sold cuts alone leave enough, or the forest would have had no plan.
   if @timber_left < @forest.council.min_timber_left { @clear() }
 }
 

@@ -1,10 +1,10 @@
 import random
 import ./growth { GrowthPoint, GrowthTable }
 import ./model {
-  any_forest, flow_of, ground_in, keeps_rules, random_cuts, timber_left, timber_of, uncut,
+  any_forest, flow_of, ground_in, has_bare_cut, just_sold, keeps_rules, random_cuts, timber_left,
 }
 import ./openings { largest_opening }
-import ./plan { approve, untouched }
+import ./plan { approve, only_sold }
 import ./samples { row_of }
 
 fn cutting(stand: StandId, decade: Decade) -> Change {
@@ -46,7 +46,7 @@ test "withholding a stand whose regrowth was relied on still leaves the timber" 
 test "a stand is available from the decade that it's old enough" {
   var forest = row_of([60, 45, 29, 90])
   forest.stands[3].is_protected = true
-  draft = Draft.new(untouched(forest))
+  draft = Draft.new(only_sold(forest))
   expect draft.earliest == [0, 2, none, none] and draft.available == [0, 1]
 }
 
@@ -55,22 +55,35 @@ test "a later cut waits for the stand to regrow, and counts toward the council's
   forest.council.decades = 100
   forest.council.min_harvest_age = each(51, 60)
   forest.council.max_cuts_per_stand = 3
-  draft = Draft.new(untouched(forest))
+  draft = Draft.new(only_sold(forest))
   expect draft.allows(0, DecadeSet.of([60, 67, 99]))
   expect not draft.allows(0, DecadeSet.of([60, 66]))
   expect not draft.allows(0, DecadeSet.of([0, 60, 67, 99]))
 }
 
-fn has_bare_cut(forest: Forest, change: Change) -> Bool {
-  cuts: Cuts = (copy change.to).list()
-  cuts.any(decade => timber_of(forest.stands[change.stand], cuts, decade) == 0)
+test "a sold cut can't be moved, withheld or cleared, and counts as one of the stand's cuts" {
+  var forest = row_of([90, 90])
+  forest.stands[0].is_sold = true
+  forest.council.decades = 20
+  forest.council.max_cuts_per_stand = 2
+  var draft = Draft.new(approve(forest, [[0, 7], [3]]))
+  expect draft.allows(0, DecadeSet.of([0, 8]))
+  refused: List<Cuts> = [[], [1], [1, 8], [0, 6], [0, 7, 14]]
+  for cuts in refused { expect not draft.allows(0, DecadeSet.of(cuts)) }
+
+  if each(true, false) { draft.withhold([0, 1]) } else { draft.clear() }
+  expect as_schedule(draft.cuts) == [[0], []]
+}
+
+fn makes_bare_cut(forest: Forest, change: Change) -> Bool {
+  has_bare_cut(forest.stands[change.stand], (copy change.to).list())
 }
 
 test "a draft, the final check and the model agree on every move" (seed: u32) {
   var rng = random.new(seed)
   forest = any_forest(edit rng, 8)
-  start = untouched(forest) catch _ {
-    expect not keeps_rules(forest, uncut(forest))
+  start = only_sold(forest) catch _ {
+    expect not keeps_rules(forest, just_sold(forest))
     return
   }
 
@@ -86,15 +99,15 @@ test "a draft, the final check and the model agree on every move" (seed: u32) {
     is_approved = (approve(forest, wanted).cuts == wanted) catch _ { false }
     expect is_approved == is_fair
     if not move.all(change => draft.allows(change.stand, change.to)) {
-      // The draft asks one thing more, which is that each cut has timber.
-      expect not is_fair or move.any(change => has_bare_cut(forest, change))
+      // The draft asks one thing more, which is that each cut it chooses has timber.
+      expect not is_fair or move.any(change => makes_bare_cut(forest, change))
       continue
     }
 
     var flow = copy draft.timber
     each_decade(move, decade => { flow[decade] = draft.timber_after(move, decade) })
     expect flow == flow_of(forest, wanted)
-    expect not move.any(change => has_bare_cut(forest, change))
+    expect not move.any(change => makes_bare_cut(forest, change))
     expect (draft.try_move(move) is none) == is_fair
   }
 

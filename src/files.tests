@@ -44,6 +44,7 @@ pub fn files_for(forest: Forest, edit rng: random.Rng) -> Sources {
     if not tables.has(stand.growth) { tables.push(stand.growth) }
     table = tables.find(stand.growth) else panic("it was just added")
     marks = if stand.is_protected { ["yes", "Yes", "TRUE"] } else { ["no", "No", "FALSE"] }
+    sales = if stand.is_sold { ["yes", "Y", "TRUE"] } else { ["no", "", "FALSE"] }
     stands.push([
       stand.name,
       "{stand.area}",
@@ -51,6 +52,7 @@ pub fn files_for(forest: Forest, edit rng: random.Rng) -> Sources {
       awkward_names[table],
       road_name(forest, stand.road),
       marks[rng.below(3)],
+      sales[rng.below(3)],
     ])
   }
 
@@ -82,7 +84,7 @@ pub fn files_for(forest: Forest, edit rng: random.Rng) -> Sources {
 
   Sources {
     council: council_json(forest.council),
-    stands: sheet("stand,area,age,growth_table,road,protected", stands, edit rng),
+    stands: sheet("stand,area,age,growth_table,road,protected,sold", stands, edit rng),
     neighbors: sheet("stand,neighbor", neighbors, edit rng),
     growth: sheet("growth_table,age,volume", growth, edit rng),
     roads: sheet("road,joins,status,build_cost,open_cost,crosses", roads, edit rng),

@@ -68,6 +68,11 @@ pub type Cuts = List<Decade>
     every earlier in 0..at { it[earlier] < cut }
   }
 
+// The cuts that every plan has to make.
+pub fn Stand.sold_cuts(self) -> Cuts {
+  if @is_sold { [0] } else { [] }
+}
+
 // The stand's age as a decade starts. A crew may come as late as the last day of its decade, so
 // regrowth is counted from then.
 pub fn Stand.age_at(self, cuts: Cuts, start: DecadeStart) -> Size {
@@ -100,10 +105,11 @@ pub fn Council.is_mature(self, stand: Stand, cuts: Cuts, decade: Decade) -> Bool
   stand.age_at(cuts, decade) >= @min_harvest_age
 }
 
-// The first decade in which the uncut stand is old enough and has any timber.
-pub fn Council.first_harvest(self, stand: Stand) -> Decade? {
+// The first decade after these cuts in which the stand is old enough and has any timber.
+pub fn Council.first_harvest(self, stand: Stand, cuts: Cuts) -> Decade? {
   for decade in 0..@decades {
-    if @is_mature(stand, [], decade) and stand.timber_at([], decade) > 0 { return decade }
+    if cuts.last() is some(latest) and decade <= latest { continue }
+    if @is_mature(stand, cuts, decade) and stand.timber_at(cuts, decade) > 0 { return decade }
   }
 
   none

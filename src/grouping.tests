@@ -2,7 +2,7 @@ import random
 import ./decade_set { DecadeSet }
 import ./draft { as_schedule }
 import ./model { any_forest, random_cuts }
-import ./plan { approve, untouched }
+import ./plan { approve, only_sold }
 import ./roadwork { road_jobs }
 
 // What the search charges for the whole draft, which a loss is a change in.
@@ -20,7 +20,7 @@ fn whole_charge(draft: Draft) -> F64 {
 test "the running costs of roads match costs that are worked out afresh" (seed: u32) {
   var rng = random.new(seed)
   forest = any_forest(edit rng, 8)
-  var draft = Draft.new(untouched(forest) catch _ { return })
+  var draft = Draft.new(only_sold(forest) catch _ { return })
   any_timber = Targets {
     timber: List.filled(forest.council.decades, 1_000_000),
     tolerance: List.filled(forest.council.decades, 1_000_000),

@@ -63,7 +63,7 @@ fn facts(forest: Forest) -> List<Text> {
   names = forest.stands.map(stand => stand.name)
   var lines = List<Text>()
   for stand in forest.stands {
-    lines.push("stand {(stand.name, stand.area, stand.age, stand.is_protected)}")
+    lines.push("stand {(stand.name, stand.area, stand.age, stand.is_protected, stand.is_sold)}")
     lines.push("{stand.name} is on road {road_name(forest, stand.road)}")
     lines.push("{stand.name} grows by {stand.growth.points}")
   }

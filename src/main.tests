@@ -5,7 +5,7 @@ import server/scenarios { CommandResult, read_file, run_command, start_command, 
 import ./audit { Rows, expected_refusal, expected_tables }
 import ./files { awkward_forest, files_for }
 import ./forest { Cuts, Forest }
-import ./model { keeps_rules, timber_of }
+import ./model { has_bare_cut, keeps_rules }
 import ./units { Decade }
 
 const council = `{"decades": 3, "max_opening_area": 15, "regrowth_years": 10, `
@@ -154,10 +154,7 @@ fn audit_command(forest: Forest, edit rng: random.Rng) {
     rows.map(row => Decade((row[0].to_int() else panic("a decade is a number")) - 1)).sorted()
   })
 
-  for id, stand in forest.stands {
-    expect cuts[id].all(decade => timber_of(stand, cuts[id], decade) > 0)
-  }
-
+  for id, stand in forest.stands { expect not has_bare_cut(stand, cuts[id]) }
   expect keeps_rules(forest, cuts)
 
   expected = expected_tables(forest, cuts)

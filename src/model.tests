@@ -50,7 +50,7 @@ pub fn random_forest(edit rng: random.Rng, size: Size) -> Forest {
 
 // A random forest with less tidy numbers. Its areas have hundredths, and its stands share a few
 // growth tables, which may fall as well as rise. Its council may allow later cuts, and require
-// timber to be left.
+// timber to be left. Some of its stands may be sold.
 pub fn uneven_forest(edit rng: random.Rng, size: Size) -> Forest {
   var forest = random_forest(edit rng, size)
   tables = List.filled_by(3, _ => Frozen.of(random_table(edit rng)))
@@ -70,7 +70,17 @@ pub fn uneven_forest(edit rng: random.Rng, size: Size) -> Forest {
     forest.council.min_timber_left = most * rng.between(50, 103) / 100
   }
 
+  if rng.chance(0.5) { sell_stands(edit forest, edit rng) }
   forest
+}
+
+// Now and then, a sale breaks one of the rules.
+pub fn sell_stands(edit forest: Forest, edit rng: random.Rng) {
+  for id in 0..forest.stands.size {
+    if not rng.chance(0.4) { continue }
+    forest.stands[id].is_sold = true
+    if not keeps_rules(forest, just_sold(forest)) { forest.stands[id].is_sold = rng.chance(0.1) }
+  }
 }
 
 // A random forest of either kind.
@@ -195,6 +205,7 @@ pub fn way_out(forest: Forest, from: RoadId?) -> List<RoadId> {
 pub fn keeps_rules(forest: Forest, cuts: [Cuts]) -> Bool {
   council = forest.council
   for id, stand in forest.stands {
+    if stand.is_sold and cuts[id].first() != 0 { return false }
     if cuts[id].is_empty() { continue }
     if cuts[id].size > council.max_cuts_per_stand { return false }
     if stand.is_protected or stand.road is none { return false }
@@ -219,10 +230,8 @@ pub fn keeps_rules(forest: Forest, cuts: [Cuts]) -> Bool {
   timber_left(forest, cuts, council.decades - 1) >= council.min_timber_left
 }
 
-// What the report should say of a stand that isn't cut, found by trying it in each decade.
-pub fn reason_standing(forest: Forest, cuts: [Cuts], id: StandId) -> Text {
-  council = forest.council
-  stand = forest.stands[id]
+// What the report should say of a stand that no crew may go to, however old it is.
+pub fn reason_barred(forest: Forest, stand: Stand) -> Text? {
   if stand.is_protected { return "protected" }
   if stand.road is none { return "no road" }
   for road_id in way_out(forest, stand.road).reversed() {
@@ -234,6 +243,14 @@ pub fn reason_standing(forest: Forest, cuts: [Cuts], id: StandId) -> Text {
     }
   }
 
+  none
+}
+
+// What the report should say of a stand that isn't cut, found by trying it in each decade.
+pub fn reason_standing(forest: Forest, cuts: [Cuts], id: StandId) -> Text {
+  council = forest.council
+  stand = forest.stands[id]
+  if reason_barred(forest, stand) is some(reason) { return reason }
   if stand.area > council.max_opening_area { return "larger than an opening may be" }
 
   decades = List.filled_by(council.decades, decade => decade)
@@ -265,6 +282,20 @@ pub fn reason_standing(forest: Forest, cuts: [Cuts], id: StandId) -> Text {
 
 pub fn uncut(forest: Forest) -> List<Cuts> { List.filled(forest.stands.size, []) }
 
+pub fn just_sold(forest: Forest) -> List<Cuts> {
+  var cuts = uncut(forest)
+  for id, stand in forest.stands {
+    if stand.is_sold { cuts[id] = [0] }
+  }
+
+  cuts
+}
+
+// Whether any of the cuts gives no timber, apart from one that's sold.
+pub fn has_bare_cut(stand: Stand, cuts: Cuts) -> Bool {
+  cuts.any(decade => timber_of(stand, cuts, decade) == 0 and not (stand.is_sold and decade == 0))
+}
+
 // Now and then, these are more than the council allows.
 pub fn random_cuts(edit rng: random.Rng, forest: Forest) -> Cuts {
   if rng.chance(0.25) { return [] }
@@ -274,11 +305,12 @@ pub fn random_cuts(edit rng: random.Rng, forest: Forest) -> Cuts {
 
 // An uneven forest with random cuts that keep the model's rules.
 pub fn random_plan(edit rng: random.Rng, size: Size) -> Plan {
-  var forest = uneven_forest(edit rng, size), cuts = uncut(forest)
-  while not keeps_rules(forest, cuts) { forest = uneven_forest(edit rng, size) }
+  var forest = uneven_forest(edit rng, size)
+  while not keeps_rules(forest, just_sold(forest)) { forest = uneven_forest(edit rng, size) }
+  var cuts = just_sold(forest)
   for id in 0..size {
-    cuts[id] = random_cuts(edit rng, forest)
-    if not keeps_rules(forest, cuts) { cuts[id] = [] }
+    before = replace(edit cuts[id], random_cuts(edit rng, forest))
+    if not keeps_rules(forest, cuts) { cuts[id] = before }
   }
 
   approve(forest, cuts)

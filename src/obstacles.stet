@@ -51,5 +51,5 @@ pub fn obstacle(forest: Forest, id: StandId) -> Obstacle? {
     return :too_young
   }
 
-  if forest.council.first_harvest(forest.stands[id]) is none { :no_timber } else { none }
+  if forest.council.first_harvest(forest.stands[id], []) is none { :no_timber } else { none }
 }

@@ -8,6 +8,7 @@ import ./units { Area, Decade }
 pub type Plan { pub readonly forest: Forest, pub readonly cuts: List<Cuts> }
   claim @cuts.size == @forest.stands.size
   claim every id, stand in @forest.stands { allows_cuts(@forest, stand, @cuts[id]) }
+  claim every id, stand in @forest.stands { keeps_sale(stand, @cuts[id]) }
   claim every decade in 0..@forest.council.decades { keeps_openings_small(@forest, @cuts, decade) }
   claim every decade in 0..@forest.council.decades {
     old_forest_units(@forest, @cuts, decade) >= @forest.council.min_old_forest_area.units
@@ -16,6 +17,7 @@ pub type Plan { pub readonly forest: Forest, pub readonly cuts: List<Cuts> }
 
 pub type Breach =
   | cut_not_allowed(stand: StandId)
+  | sold_cut_missing(stand: StandId)
   | opening_too_large(decade: Decade, opening: Opening)
   | too_little_old_forest(decade: Decade, area: Area)
   | too_little_timber_left(timber: Int)
@@ -25,6 +27,7 @@ pub spec fn Breach.is_true_of(self, forest: Forest, cuts: [Cuts]) -> Bool {
   council = forest.council
   cuts.size == forest.stands.size and match self {
     :cut_not_allowed(id) => id < cuts.size and not allows_cuts(forest, forest.stands[id], cuts[id])
+    :sold_cut_missing(id) => id < cuts.size and not keeps_sale(forest.stands[id], cuts[id])
     :opening_too_large(decade, opening) => decade < council.decades
       and is_opening(forest, cuts, decade, opening.stands)
       and opening.area.units == area_of(forest, opening.stands)
@@ -51,6 +54,7 @@ spec fn leaves_enough_timber(forest: Forest, cuts: [Cuts]) -> Bool {
 spec fn keeps_other_limits(forest: Forest, cuts: [Cuts]) -> Bool {
   cuts.size == forest.stands.size
     and (every id, stand in forest.stands { allows_cuts(forest, stand, cuts[id]) })
+    and (every id, stand in forest.stands { keeps_sale(stand, cuts[id]) })
     and every decade in 0..forest.council.decades {
       keeps_openings_small(forest, cuts, decade)
         and old_forest_units(forest, cuts, decade) >= forest.council.min_old_forest_area.units
@@ -64,6 +68,8 @@ spec fn allows_cuts(forest: Forest, stand: Stand, cuts: Cuts) -> Bool {
       and stand.age_at(cuts, decade) >= forest.council.min_harvest_age
   }
 }
+
+spec fn keeps_sale(stand: Stand, cuts: Cuts) -> Bool { not stand.is_sold or cuts.has(0) }
 
 spec fn keeps_openings_small(forest: Forest, cuts: [Cuts], decade: Decade) -> Bool {
   every group: List<StandId> {
@@ -119,6 +125,7 @@ pub fn approve(forest: Forest, cuts: [Cuts]) -> Plan {
 
   council = forest.council
   for id, stand in forest.stands {
+    if stand.is_sold and not cuts[id].has(0) { fail Breach.sold_cut_missing(id) }
     if cuts[id].is_empty() { continue }
     is_allowed = forest.barrier(id) is none
       and cuts[id].size <= council.max_cuts_per_stand
@@ -144,11 +151,11 @@ pub fn approve(forest: Forest, cuts: [Cuts]) -> Plan {
   Plan { forest, cuts }
 }
 
-// The plan that cuts nothing. It fails if the forest breaks a limit as it stands.
-pub fn untouched(forest: Forest) -> Plan {
-  claim succeeds == keeps_limits(forest, no_cuts(forest))
+// The plan that makes the sold cuts and no others. It fails if even that breaks a limit.
+pub fn only_sold(forest: Forest) -> Plan {
+  claim succeeds == keeps_limits(forest, sold_cuts(forest))
   claim if succeeds { identical(result.forest, forest) }
-  claim if fails Breach(breach) { breach.is_true_of(forest, no_cuts(forest)) }
+  claim if fails Breach(breach) { breach.is_true_of(forest, sold_cuts(forest)) }
 
   // The department is never refused a plan that it could have had, except over the timber left.
   // Where a growth table falls with age, a cut might have raised that.
@@ -157,34 +164,38 @@ pub fn untouched(forest: Forest) -> Plan {
   }
 
   prove every cuts: List<Cuts> {
-    if keeps_limits(forest, cuts) { keeps_other_limits(forest, no_cuts(forest)) }
+    if keeps_limits(forest, cuts) { keeps_other_limits(forest, sold_cuts(forest)) }
   } by {
-    cutting_never_helps(forest, cuts, no_cuts(forest))
+    cutting_never_helps(forest, cuts, sold_cuts(forest))
   }
 
-  approve(forest, no_cuts(forest))
+  approve(forest, sold_cuts(forest))
 }
 
-pub fn no_cuts(forest: Forest) -> List<Cuts> {
-  claim result.size == forest.stands.size and every cuts in result { cuts.is_empty() }
+pub fn sold_cuts(forest: Forest) -> List<Cuts> {
+  claim are_just_sold_cuts(forest, result)
 
-  List.filled(forest.stands.size, [])
+  forest.stands.map(stand => stand.sold_cuts())
+}
+
+spec fn are_just_sold_cuts(forest: Forest, cuts: [Cuts]) -> Bool {
+  cuts.size == forest.stands.size and every id, stand in forest.stands {
+    if stand.is_sold { cuts[id] == [0] } else { cuts[id].is_empty() }
+  }
 }
 
 // A cut only makes a stand younger, so it can't close an opening or add to the old forest.
-proof fn cutting_never_helps(forest: Forest, cuts: [Cuts], uncut: [Cuts]) {
-  require keeps_limits(forest, cuts),
-    uncut.size == cuts.size,
-    every decades in uncut { decades.is_empty() }
-  claim keeps_other_limits(forest, uncut)
+proof fn cutting_never_helps(forest: Forest, cuts: [Cuts], sold: [Cuts]) {
+  require keeps_limits(forest, cuts), are_just_sold_cuts(forest, sold)
+  claim keeps_other_limits(forest, sold)
 
   prove every decade in 0..forest.council.decades {
-    old_forest_units(forest, cuts, decade) <= old_forest_units(forest, uncut, decade)
+    old_forest_units(forest, cuts, decade) <= old_forest_units(forest, sold, decade)
   }
 
   prove every decade in 0..forest.council.decades {
     every group: List<StandId> {
-      if is_opening(forest, uncut, decade, group) { is_opening(forest, cuts, decade, group) }
+      if is_opening(forest, sold, decade, group) { is_opening(forest, cuts, decade, group) }
     }
   }
 }

@@ -17,6 +17,14 @@ test "a cut is refused if the stand is protected, barred, out of reach or too yo
   expect approve(forest, [[], [], [], [2]]).stands_cut_in(2) == [3]
 }
 
+test "a schedule is refused if it moves or drops a sold cut" {
+  var forest = row_of([90, 90])
+  forest.stands[1].is_sold = true
+  expect approve(forest, [[0], []]) fails :sold_cut_missing(1)
+  expect approve(forest, [[0], [1]]) fails :sold_cut_missing(1)
+  expect only_sold(forest).cuts == [[], [0]]
+}
+
 test "a cut after the plan's last decade is refused" {
   expect approve(row_of([90]), [[4]]) fails :cut_not_allowed(0)
 }
@@ -74,14 +82,14 @@ test "the timber left may fall to the limit in the last decade, and below it ear
 test "an uncut forest's other breaches are named before its timber left" {
   var forest = row_of([90])
   forest.council.min_timber_left = 1_001
-  expect untouched(forest) fails :too_little_timber_left(1_000)
+  expect only_sold(forest) fails :too_little_timber_left(1_000)
 
   forest.council.min_old_forest_area = 1
-  expect untouched(forest) fails :too_little_old_forest(0, _)
+  expect only_sold(forest) fails :too_little_old_forest(0, _)
 }
 
 test "a forest can break a limit before anything is cut" {
-  expect untouched(row_of([1, 2, 3])) fails :opening_too_large(0, _)
+  expect only_sold(row_of([1, 2, 3])) fails :opening_too_large(0, _)
 }
 
 test "each decade's figures follow from the cuts" {

@@ -9,20 +9,20 @@ import ./draft { Draft, as_schedule }
 import ./flow { Pass, SteadyFlow }
 import ./forest { Cuts, Forest }
 import ./grouping { CheapRoads, FlowOnOpenRoads, Targets }
-import ./plan { Breach, Plan, approve, keeps_limits, no_cuts, untouched }
+import ./plan { Breach, Plan, approve, keeps_limits, sold_cuts, only_sold }
 import ./sparing { spare_roads }
 
-// Fails just when the forest breaks a limit before anything is cut.
+// Fails just when the forest breaks a limit with nothing cut but its sold stands.
 pub fn make_plan(forest: Forest, rounds: Size, seed: Int) -> Plan {
-  claim succeeds == keeps_limits(forest, no_cuts(forest))
+  claim succeeds == keeps_limits(forest, sold_cuts(forest))
   claim if succeeds { identical(result.forest, forest) }
-  claim if fails Breach(breach) { breach.is_true_of(forest, no_cuts(forest)) }
+  claim if fails Breach(breach) { breach.is_true_of(forest, sold_cuts(forest)) }
   claim if fails Breach(breach) and breach is not :too_little_timber_left(_) {
     every cuts: List<Cuts> { not keeps_limits(forest, cuts) }
   }
 
   var rng = random.new(seed)
-  steady = Draft.new(steadied(untouched(forest), rounds, edit rng))
+  steady = Draft.new(steadied(only_sold(forest), rounds, edit rng))
   targets = Targets.new(steady)
   var grouped = steady
 
@@ -43,12 +43,12 @@ pub fn make_plan(forest: Forest, rounds: Size, seed: Int) -> Plan {
   approved(forest, grouped.cuts)
 }
 
-fn steadied(uncut: Plan, rounds: Size, edit rng: random.Rng) -> Plan {
-  var plan = uncut
+fn steadied(start: Plan, rounds: Size, edit rng: random.Rng) -> Plan {
+  var plan = start
   for pass in Pass.all {
     draft = Draft.new(plan)
     flow = SteadyFlow.new(draft, pass)
-    plan = approved(uncut.forest, improve(draft, flow, pass.share_of(rounds), edit rng))
+    plan = approved(start.forest, improve(draft, flow, pass.share_of(rounds), edit rng))
   }
 
   plan

@@ -1,6 +1,6 @@
 import ./forest { Stand }
 import ./growth { GrowthPoint, GrowthTable }
-import ./model { any_forest, flow_of, keeps_rules, random_forest, timber_left, uncut }
+import ./model { any_forest, flow_of, just_sold, keeps_rules, random_forest, timber_left, uncut }
 import ./roads { Network, Road }
 import ./roadwork { road_jobs }
 import ./samples { existing_road, proposed_road, row_of, square_of, stand_aged }
@@ -83,13 +83,13 @@ test "a forest with nothing to cut gets a plan" {
   expect planned(row_of([12, 15])).flow() == [0; 4]
 }
 
-test "a plan keeps the model's rules, and is refused only if cutting nothing breaks them" (
+test "a plan keeps the model's rules, and is refused only if the sold cuts alone break them" (
   seed: u32,
 ) {
   var rng = random.new(seed)
   forest = any_forest(edit rng, 10)
   plan = make_plan(forest, rounds: 2, seed: seed) catch _ {
-    expect not keeps_rules(forest, uncut(forest))
+    expect not keeps_rules(forest, just_sold(forest))
     return
   }
 
@@ -198,7 +198,7 @@ test "no road is built if the goal can be met without it" {
 test "grouping never raises the cost of roads, or moves timber past the tolerance" (seed: u32) {
   var rng = random.new(seed)
   forest = any_forest(edit rng, 14)
-  start = untouched(forest) catch _ { return }
+  start = only_sold(forest) catch _ { return }
   rng = random.new(seed)
   steady = steadied(start, 2, edit rng)
   plan = make_plan(forest, rounds: 2, seed: seed)

@@ -207,7 +207,7 @@ fn barrier_text(forest: Forest, barrier: Barrier) -> Text {
   }
 }
 
-// Why a forest that has this breach with nothing cut gets no plan.
+// Why a forest gets no plan, if it has this breach with nothing cut but its sold stands.
 pub fn refusal_text(forest: Forest, breach: Breach) -> Text {
   // Some schedule might leave more timber, so that refusal doesn't say that none can.
   verdict = if breach is :too_little_timber_left(_) {
@@ -216,13 +216,27 @@ pub fn refusal_text(forest: Forest, breach: Breach) -> Text {
     "no plan can keep the limits"
   }
 
-  "{verdict}: even if nothing is cut, {breach_text(forest, breach)}"
+  reason = breach_text(forest, breach)
+  sold = forest.stands.filter(stand => stand.is_sold).map(stand => stand.name)
+  if sold.is_empty() { return "{verdict}: even if nothing is cut, {reason}" }
+  if breach is :cut_not_allowed(id) {
+    why = if forest.barrier(id) is some(barrier) {
+      barrier_text(forest, barrier)
+    } else {
+      "too young"
+    }
+
+    return "{verdict}: sold {reason} in decade 1: {why}"
+  }
+
+  "{verdict}: even if only the sold stands are cut, {reason}. Sold: {sold.join(", ")}"
 }
 
 fn breach_text(forest: Forest, breach: Breach) -> Text {
   council = forest.council
   match breach {
     :cut_not_allowed(id) => "stand {forest.stands[id].name} may not be cut"
+    :sold_cut_missing(id) => "sold stand {forest.stands[id].name} isn't cut in decade 1"
     :opening_too_large(decade, opening) => {
       names = opening.stands.sorted().map(id => forest.stands[id].name).join(", ")
       "decade {decade + 1} has an opening of {opening.area} ({names}), "

@@ -2,7 +2,7 @@ import random
 import ./audit { expected_tables }
 import ./growth { GrowthPoint, GrowthTable }
 import ./model { random_plan, reason_standing }
-import ./plan { approve, untouched }
+import ./plan { approve, only_sold }
 import ./roads { Network }
 import ./samples { existing_road, proposed_road, row_of }
 
@@ -55,7 +55,7 @@ test "a stand that could never be cut says why" {
   forest.stands[3].area = 21
   forest.stands[5].growth = Frozen.of(GrowthTable { points: [GrowthPoint { age: 0, stocking: 0 }] })
 
-  expect reasons(untouched(forest)) == [
+  expect reasons(only_sold(forest)) == [
     "protected",
     "new road spur would cross protected stand s0",
     "no road",
@@ -95,10 +95,10 @@ test "three limits may each be in the way in their own decade" {
 test "the limits on cuts and on the timber left are given after the goal" {
   var forest = row_of([90])
   forest.council.min_timber_left = 1
-  expect as_text(untouched(forest)).contains("kept steady\nTimber left: at least 1\n\nDecades\n")
+  expect as_text(only_sold(forest)).contains("kept steady\nTimber left: at least 1\n\nDecades\n")
 
   forest.council.max_cuts_per_stand = 2
-  expect as_text(untouched(forest))
+  expect as_text(only_sold(forest))
     .contains("kept steady\nCuts: at most 2 for each stand\nTimber left: at least 1\n\nDecades\n")
 }
 
@@ -139,7 +139,7 @@ test "a name can't break a CSV, or run as a formula" {
   var forest = row_of([15, 15])
   forest.stands[0].name = "Elk Creek, east"
   forest.stands[1].name = "=1+1"
-  expect csv.rows(as_csv(untouched(forest), :standing), ',') == [
+  expect csv.rows(as_csv(only_sold(forest), :standing), ',') == [
     ["stand", "area", "reason"],
     ["Elk Creek, east", "10.00", "too young"],
     ["'=1+1", "10.00", "too young"],
@@ -149,12 +149,12 @@ test "a name can't break a CSV, or run as a formula" {
 test "an opening's stands are named in the order of stands.csv" {
   var forest = row_of([1, 1, 1])
   forest.borders = [(0, 2), (2, 1)]
-  message = as_text(untouched(forest)) catch breach { breach_text(forest, breach) }
+  message = as_text(only_sold(forest)) catch breach { breach_text(forest, breach) }
   expect message == "decade 1 has an opening of 30.00 (s0, s1, s2), and the limit is 20.00"
 }
 
 test "a refusal names every stand in the opening, and no other" {
   forest = row_of([1, 90, 1, 1, 1, 1, 1, 90, 1])
-  message = as_text(untouched(forest)) catch breach { breach_text(forest, breach) }
+  message = as_text(only_sold(forest)) catch breach { breach_text(forest, breach) }
   expect message == "decade 1 has an opening of 50.00 (s2, s3, s4, s5, s6), and the limit is 20.00"
 }
