@@ -19,6 +19,9 @@ data Table { columns: List<(Text, Align)>, rows: List<List<Text>> = [] }
 
 pub fn as_text(plan: Plan) -> Text {
   var text = limits_text(plan.forest.council)
+  sold = plan.forest.stands.count(stand => stand.is_sold)
+  if sold > 0 { text.add("Sold stands: {sold}\n") }
+
   for section in Section.all {
     text.add("\n{section.title}\n{table_for(plan, section).aligned()}")
   }
