@@ -32,7 +32,6 @@
 - A stand that no plan could cut, and a road that leads only to such stands, don't sway the search. The stand still counts as open ground, old forest and timber left.
 - Saving road work never takes a decade that met the goal outside the tolerance. Any other decade may move by the tolerance from what it would have had.
 - A proposed road is done without if the search finds a cheaper plan that keeps the timber as the line above says, even one that builds other roads. If the bills are equal, the plan with fewer new roads is taken. So a road is built, however dear, where the goal or a higher steady flow needs it, and also where it makes the whole bill smaller.
-- A proposed road that a sold stand needs is built in decade 1, so its build_cost doesn't count against any other cut on it.
 - An existing road may be used even where it crosses a protected stand. A proposed road that crosses one is never built, even in part, and nothing on or beyond it is cut.
 - A proposed road is built in the first decade that needs it. Roads take up no area, and don't separate openings.
 - Only a stand that's never cut is left standing. Its reason takes the rest of the plan as it is, and tries adding one cut. In each decade the first limit in the way is counted: old forest, then the opening, then timber left. Where decades differ, their reasons are joined in that order.

@@ -128,6 +128,14 @@ test "with no goal, a road that gives a higher flow is built, however dear" {
   expect plan.cuts == [[0], [0]] and built_by(plan) == [1] and bill_of(plan) == 5_012_000
 }
 
+test "a bridge that a sold stand needs is used, and saves building a spur" {
+  roads = [existing(none, 4_000), proposed(0, 5_000_000, 8_000), proposed(0, 60_000, 2_000)]
+  var forest = forest_of(4, 2_000, roads, [1_000; 16], List.filled_by(16, id => RoadId(1 + id % 2)))
+  forest.stands[0].is_sold = true
+  plan = make_plan(forest, rounds: 500, seed: each(1..=3))
+  expect meets_goal(forest, plan.cuts) and built_by(plan) == [1] and bill_of(plan) == 5_048_000
+}
+
 // If a rival schedule meets the goal for less, it needs every road that the plan
 // builds. The rival is judged by the model alone.
 fn expect_no_needless_road(plan: Plan, rival: [Cuts]) {
@@ -169,20 +177,38 @@ fn with_proposed(take roads: List<Road>, count: Size, edit rng: random.Rng) -> L
   roads
 }
 
-test "in a tiny forest, no schedule meets the goal for less without a road that's built" {
-  var rng = random.new(each(0..40))
+fn tiny_forest(edit rng: random.Rng) -> Forest {
   var forest = random_forest(edit rng, 9)
   forest.network = Network { roads: with_proposed(valley_roads(), 4, edit rng) }
   for id in 0..9 { forest.stands[id].road = rng.between(1, 6) }
   forest.council.decades = 2
   forest.council.timber_goal = rng.between(2_000, 4_000)
   forest.council.timber_tolerance_percent = 5
+  forest
+}
 
+fn expect_every_schedule_matched(forest: Forest) {
   plan = make_plan(forest, rounds: 500, seed: 1) catch _ { return }
   for rival in good_schedules(forest, []) {
     expect meets_goal(forest, plan.cuts)
     expect_no_needless_road(plan, rival)
   }
+}
+
+test "in a tiny forest, no schedule meets the goal for less without a road that's built" {
+  var rng = random.new(each(0..40))
+  expect_every_schedule_matched(tiny_forest(edit rng))
+}
+
+test "nor does one around a sold cut" {
+  var rng = random.new(each(0..40))
+  var forest = tiny_forest(edit rng)
+
+  // A sale at random would put the goal out of reach, and leave nothing to compare.
+  schedule = rng.choice(good_schedules(forest, [])) else return
+  sold = schedule.find_where(cuts => cuts.has(0)) else panic("the first decade meets the goal")
+  forest.stands[sold].is_sold = true
+  expect_every_schedule_matched(forest)
 }
 
 // Hides a schedule that just meets the goal in a forest with six proposed roads. It needs up to two

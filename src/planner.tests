@@ -1,6 +1,8 @@
 import ./forest { Stand }
 import ./growth { GrowthPoint, GrowthTable }
-import ./model { any_forest, flow_of, just_sold, keeps_rules, random_forest, timber_left, uncut }
+import ./model {
+  any_forest, flow_of, just_sold, keeps_rules, random_forest, sell_stands, timber_left, uncut,
+}
 import ./roads { Network, Road }
 import ./roadwork { road_jobs }
 import ./samples { existing_road, proposed_road, row_of, square_of, stand_aged }
@@ -257,6 +259,29 @@ test "nor does one with later cuts, and timber to be left" {
 
   leanest = make_plan(forest, rounds: 300, seed: 1).flow().sorted()[0] catch _ { -1 }
   expect leanest == best_leanest_decade(forest, [])
+}
+
+test "nor does one around sold cuts" {
+  var rng = random.new(each(0..20))
+  var forest = random_forest(edit rng, 4)
+  forest.council.decades = 3
+  forest.council.max_cuts_per_stand = each(1, 2)
+  forest.council.min_harvest_age = 10
+  forest.council.min_old_forest_area = 0
+  forest.council.timber_goal = none
+  forest.council.timber_tolerance_percent = 0
+  sell_stands(edit forest, edit rng)
+
+  leanest = make_plan(forest, rounds: 300, seed: 1).flow().sorted()[0] catch _ { -1 }
+  expect leanest == best_leanest_decade(forest, [])
+}
+
+test "a first decade that's sold far past the goal doesn't keep the others from it" {
+  var forest = row_of([100; 20])
+  forest.borders = []
+  forest.council.timber_goal = 2_000
+  for id in 0..10 { forest.stands[id].is_sold = true }
+  expect planned(forest).flow() == [10_000, 2_000, 2_000, 2_000]
 }
 
 // How far each decade is from the goal, or from plenty if there's none, with the furthest first.
