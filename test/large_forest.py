@@ -31,7 +31,7 @@ WITH_ROTATIONS = COUNCIL | {
     "min_timber_left": 8000 * SIDE * SIDE,
 }
 
-Stand = collections.namedtuple("Stand", "area age growth_table road protected")
+Stand = collections.namedtuple("Stand", "area age growth_table road protected sold")
 Road = collections.namedtuple("Road", "joins status build_cost open_cost crosses")
 
 
@@ -42,7 +42,8 @@ def make_forest():
         for x in range(SIDE):
             road = f"r{y // BLOCK}_{x // BLOCK}"
             age = 3 if x % 7 == y % 7 == 0 else rng.randint(15, 200)
-            stands[f"s{y}_{x}"] = Stand(rng.randint(5, 25), age, "fir", road, rng.random() < 0.04)
+            area, protected = rng.randint(5, 25), rng.random() < 0.04
+            stands[f"s{y}_{x}"] = Stand(area, age, "fir", road, protected, False)
             if x > 0:
                 borders.append((f"s{y}_{x}", f"s{y}_{x - 1}"))
             if y > 0:
@@ -51,6 +52,20 @@ def make_forest():
                 joins = f"r{y // BLOCK}_{x // BLOCK - 1}" if x % (7 * BLOCK) else ""
                 status, build_cost = rng.choice([("existing", 0), ("proposed", 50_000)])
                 roads[road] = Road(joins, status, build_cost, rng.randint(3000, 9000), f"s{y}_{x}")
+    return stands, roads, borders
+
+
+def with_sales(stands, roads, borders):
+    """Sells stands all over the forest, far enough apart to keep the limits."""
+    stands = dict(stands)
+    for y in range(3, SIDE, 7):
+        for x in range(3, SIDE, 7):
+            stand = stands[f"s{y}_{x}"]
+            new_roads = [roads[r] for r in way_out(roads, stand.road) if roads[r].build_cost]
+            is_barred = stand.protected or any(stands[r.crosses].protected for r in new_roads)
+            if stand.age >= COUNCIL["min_harvest_age"] and not is_barred:
+                stands[f"s{y}_{x}"] = stand._replace(sold=True)
+    assert any(stand.sold for stand in stands.values())
     return stands, roads, borders
 
 
@@ -103,6 +118,8 @@ def audit(council, stands, roads, borders):
     cut_counts = collections.Counter(row["stand"] for row in harvests)
     assert max(cut_counts.values()) == council.get("max_cuts_per_stand", 1)
     assert int(decades[-1]["timber_left"]) >= council.get("min_timber_left", 0)
+    first_cuts = {row["stand"] for row in harvests if row["decade"] == "1"}
+    assert all(name in first_cuts for name, stand in stands.items() if stand.sold)
 
     ages = {name: stand.age for name, stand in stands.items()}
     built = {name for name, road in roads.items() if road.status == "existing"}
@@ -132,7 +149,8 @@ def audit(council, stands, roads, borders):
         assert int(row["timber_left"]) == left, row
 
 
-forest = make_forest()
-for limits in [COUNCIL, WITH_ROTATIONS]:
+unsold = make_forest()
+sold = with_sales(*unsold)
+for limits, forest in [(COUNCIL, unsold), (WITH_ROTATIONS, unsold), (WITH_ROTATIONS, sold)]:
     write_forest(limits, *forest)
     audit(limits, *forest)
