@@ -21,7 +21,7 @@
 - A forest that breaks a limit before anything is cut, as after a fire, gets no plan, and the breach is named. Only the council can change its limits.
 - A stand regrows on its own growth table, from the end of its latest cut's decade. Cut in decade 1, it's 0 at the start of decade 2, and 70 at the start of decade 9. Every rule for a first cut holds for a later one.
 - Too little timber left is named in a refusal only if the forest, with just its sold stands cut, breaks no other limit.
-- Where stands are sold, a refusal gives its figures with just those stands cut, even if the forest would break the limit without them.
+- Where stands are sold, the forest is judged with just those cut, in place of nothing cut. A refusal gives those figures, even if the forest would break the limit without the sales.
 - The lists of neighbors and crossings are trusted to be complete. A stand may have no neighbors, and a proposed road may cross nothing, without the word "none".
 - With no goal, each decade gets what it can without taking from a leaner one. Richer decades aren't held down to the lean ones.
 - Timber, harvest age and old forest go by a stand's age at the start of the decade. A stand isn't old forest in the decade of its cut, and can grow old again later.

@@ -1,13 +1,13 @@
 # harvest
 
-Schedules forest stands for harvest over many decades, within the limits that a council sets. It keeps the flow of timber steady, waits for cut neighbors to regrow, groups work that needs the same road, and avoids new roads that the timber doesn't need. It can cut a regrown stand again, and leave timber standing at the end. It reports each decade's timber, open ground, old forest and timber left, then every cut and road job, and why each other stand is left standing.
+Schedules forest stands for harvest over many decades, within the limits that a council sets. It keeps the flow of timber steady, waits for cut neighbors to regrow, groups work that needs the same road, and avoids new roads that the timber doesn't need. It can cut a regrown stand again, leave timber standing at the end, and plan around stands that are already sold. It reports each decade's timber, open ground, old forest and timber left, then every cut and road job, and why each other stand is left standing.
 
     stet build -o tmp/harvest
     tmp/harvest example                          # the whole report
     tmp/harvest example --csv harvests           # one table: decades, harvests, roads or standing
     tmp/harvest example --seed 2 --rounds 50000  # another plan, from a longer search
 
-The same files and options give the same plan. The command exits with 0 for a plan, even one that misses the timber goal, 1 if the forest breaks a limit before anything is cut, 2 for bad input, and 3 if output was lost.
+The same files and options give the same plan. The command exits with 0 for a plan, even one that misses the timber goal, 1 if the forest breaks a limit with nothing cut but its sold stands, 2 for bad input, and 3 if output was lost.
 
 At the default of 10,000 rounds, the example takes a few seconds, 5,000 stands take 5 to 30 seconds, and 100,000 up to about half an hour. Later cuts can take up to twice as long. If one opening may hold a thousand stands, it can take twenty times as long.
 
@@ -30,10 +30,18 @@ It has five files, like those in [example/](example). Use any units of area, vol
 
 | File | Columns |
 |-|-|
-| stands.csv | `stand`, `area`, `age` today, `growth_table`, `road` (blank if none reaches it), and `protected` (yes or no) |
+| stands.csv | `stand`, `area`, `age` today, `growth_table`, `road` (blank if none reaches it), `protected` (yes or no), and optionally `sold` (yes or no, and blank means no) |
 | neighbors.csv | `stand` and `neighbor`, for each pair that touch. One direction is enough |
 | growth.csv | `growth_table`, `age`, and the `volume` on one unit of area at that age |
 | roads.csv | `road`, the road that it `joins` (blank at the public highway), `status` (existing or proposed), `build_cost` (paid once), `open_cost` (paid in each decade of use), and the stands that it `crosses`, with `;` between them |
+
+## Stands that are already sold
+
+Mark a stand as `sold` in stands.csv, with the same words as `protected`. It's cut in decade 1, on every seed and at any number of rounds, even if that takes the decade over its goal, needs a new road or gives no timber. The rest of the plan is chosen around it, and may cut other stands in that decade too.
+
+A sold cut has an ordinary row in the harvests, and its road work is listed and paid for as usual. It counts as one of the stand's cuts, so `max_cuts_per_stand` may allow others later. The top of the text report counts the sold stands, if there are any.
+
+A sale doesn't lift the council's limits. There's no plan if a sold stand is protected, out of reach or too young, or if the sold cuts make too large an opening, or leave too little old forest or timber. The command names the breach, and exits with 1.
 
 ## Planning for generations
 
@@ -41,7 +49,7 @@ A stand regrows on its own growth table, from the end of its latest cut's decade
 
 A decade's timber left is what cutting every stand would give at the start of the next decade. Young, protected and roadless stands count too. `min_timber_left` applies to the last decade alone, and earlier ones may have less. Like old forest, it comes before the timber goal and road costs.
 
-If the uncut forest would leave less than that, there's no plan. This is the one refusal that doesn't mean that no schedule could keep the limits: where a growth table falls with age, cutting a stand and letting it regrow might have left more.
+If the forest would leave less than that with nothing cut but its sold stands, there's no plan. This is the one refusal that doesn't mean that no schedule could keep the limits: where a growth table falls with age, cutting a stand and letting it regrow might have left more.
 
 ## When a plan builds a road
 
@@ -58,14 +66,15 @@ The program has no map. Stands touch, and roads cross them, only where the files
 **Checked on every run.** The search isn't proved. Its schedule goes through a separate check, and if that fails, the program stops without printing a plan. It's **proved** that in any schedule that passes:
 - No protected stand is cut, and no new road on the way out from a cut crosses one.
 - Each stand that's cut has a road, and is old enough at every cut. None is cut more often than allowed, or twice in a decade.
+- Each sold stand is cut in decade 1.
 - No group of touching stands that haven't regrown is larger than the limit, in any decade.
 - The required old forest stands in every decade.
 - The required timber is left after the last decade.
 
 **Also proved:**
 - **Ages.** The way they're counted misses no open ground, overstates no old forest, and lets no stand be cut before it has grown or regrown to harvest age, whichever years of their decades the crews pick. It's no stricter than a cut on the decade's last day calls for.
-- **Input.** If the files are accepted, the forest has just the stands, protected marks, neighbors, growth points, roads and crossings that their rows give, each tied to the stand, table or road that the row names. The proof starts from the rows and the council's settings. Reading those from the files' text, and that good files are accepted, are only tested.
-- **Refusals.** The check passes every schedule that keeps the limits. A forest gets no plan just when it breaks one with nothing cut. Unless that's the timber left, no schedule could keep them. The opening or the shortage of old forest that's named is really there, in that decade and with that area. Too little timber left is named only if the uncut forest keeps the other limits, and with its true figure.
+- **Input.** If the files are accepted, the forest has just the stands, protected and sold marks, neighbors, growth points, roads and crossings that their rows give, each tied to the stand, table or road that the row names. The proof starts from the rows and the council's settings. Reading those from the files' text, and that good files are accepted, are only tested.
+- **Refusals.** The check passes every schedule that makes the sold cuts and keeps the limits. A forest gets no plan just when it breaks one with nothing cut but its sold stands. Unless that's the timber left, no schedule with the sold cuts could keep them. With just those cuts, the opening or the shortage of old forest that's named is really there, in that decade and with that area, and a sold stand that's refused really may not be cut in decade 1. Too little timber left is named only if those cuts keep the other limits, and with its true figure.
 - **Timber.** A stand's timber is its area times the volume on its growth table's line, to the nearest whole unit. A decade's timber counts each of its cuts once, at the stand's age when the decade starts, and meets the goal just when it's within the tolerance. Its timber left counts every stand once, at its age when the next decade starts.
 - **Ground.** Each decade's open ground and old forest are the total areas of the stands that are open or old in it. Its largest opening is a real one, and none is larger.
 - **Road work.** A road has one job in each decade that it carries timber, with the right stands and cost, and no other jobs. A proposed road is built once, in the first of those decades, and never across a protected stand.
@@ -75,10 +84,11 @@ These proofs are about runs that finish, and don't rule out a crash. They stop a
 
 **Only tested:**
 - Reading the text of the files. Random forests are written to them, with shuffled rows and columns and confusing names, and have to be read back the same. With a second column of neighbors or crossings, or with stray quotation marks, they have to be refused.
-- The tables and messages, including the sums for a decade's road cost and a road's timber. The command is run on random forests' files, and every cell of its four CSV tables is compared with a slow model of the rules. The layout of the text report is checked on one plan that was worked out by hand, and a separate script audits plans for 4,900 stands, with and without later cuts.
+- The tables and messages, including the sums for a decade's road cost and a road's timber, the count of sold stands, and the reason that a sold stand may not be cut. The command is run on random forests' files, and every cell of its four CSV tables is compared with a slow model of the rules. The layout of the text report is checked on one plan that was worked out by hand, and a separate script audits plans for 4,900 stands, with and without later cuts and sold stands.
 - The reasons that depend on the rest of the plan: needed as old forest, too large an opening, needed for the timber left, or allowed but not chosen. The model tries each stand in each decade.
-- The search: that its schedules pass the check, cut no stand that has no timber, keep the flow steady and save road work. It finds a good plan, which may not be the best one, so a goal that's narrowly missed may be met with another seed or more rounds. The example's road bill runs from about 160,000 to 260,000 by seed, and a few seeds meet its goal with no new road. Grouping can be weaker where one usable road costs far more than all the others.
+- The search: that its schedules pass the check, choose no cut that has no timber, keep the flow steady and save road work. It finds a good plan, which may not be the best one, so a goal that's narrowly missed may be met with another seed or more rounds. The example's road bill runs from about 160,000 to 260,000 by seed, and a few seeds meet its goal with no new road. Grouping can be weaker where one usable road costs far more than all the others.
 - Later cuts. The leanest decade is compared with every schedule of tiny forests. [slow/example_rotations.py](slow/example_rotations.py) gives the example 30 decades, a tolerance of 5% and up to 4 cuts. It checks that seeds 1 to 5 meet a goal of 30,000, and one of 26,000 that leaves 330,000, in at most three times the time with neither setting.
+- The plan around sold cuts. Its leanest decade and the roads that it builds are compared with every schedule of tiny forests.
 - New roads. Doing without one keeps the timber within the tolerance, and never raises the bill. The roads that are built are compared with every schedule of tiny forests, and with a hidden schedule in forests of 32 and 224 stands. [slow/example_roads.py](slow/example_roads.py) checks that on seeds 1 to 10, the example builds no road at a goal of 22,000, 25,000 or 27,000, and at most one at 30,000.
 
 [NOTES.md](NOTES.md) has the finer rules.
