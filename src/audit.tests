@@ -82,18 +82,19 @@ fn outcome(council: Council, timber: Int) -> Text {
 }
 
 // How the refusal of a forest starts and ends, or none if it should get a plan. An opening's stands
-// are named in between.
-pub fn expected_refusal(forest: Forest) -> (Text, Text)? {
+// are named in between. Sold stands come in the order that stands.csv has `listed` them.
+pub fn expected_refusal(forest: Forest, listed: [Text]) -> (Text, Text)? {
   council = forest.council
   var sold = List<Text>()
-  for stand in forest.stands {
+  in_order = forest.stands.sorted_by(stand => listed.find(stand.name) else panic("all are listed"))
+  for stand in in_order {
     if not stand.is_sold { continue }
     sold.push(stand.name)
     barred = reason_barred(forest, stand)
     if barred is none and stand.age >= council.min_harvest_age { continue }
     return (
       "harvest: no plan can keep the limits: sold stand {stand.name} may not be cut in decade 1: ",
-      "{barred else "too young"}\n",
+      "{barred else "too young"}",
     )
   }
 
@@ -103,7 +104,7 @@ pub fn expected_refusal(forest: Forest) -> (Text, Text)? {
     "even if only the sold stands are cut"
   }
 
-  end = if sold.is_empty() { "\n" } else { ". Sold: {sold.join(", ")}\n" }
+  end = if sold.is_empty() { "" } else { ". Sold: {sold.join(", ")}" }
   for decade in 0..council.decades {
     ground = ground_in(forest, just_sold(forest), decade)
     start = "harvest: no plan can keep the limits: {even_if}, decade {decade + 1} has"

@@ -132,6 +132,9 @@ fn printed_rows(section: Section) -> Rows {
   csv.rows(run.stdout, ',')[1..].sorted()
 }
 
+// A message stays on one line, even if a name in it has a line break.
+fn escaped(message: Str) -> Text { message.replace("\n", `\x0a`) }
+
 // Judges the command by the forest that was written to its files, and not by the one that it read.
 fn audit_command(forest: Forest, edit rng: random.Rng) {
   sources = files_for(forest, edit rng)
@@ -141,10 +144,13 @@ fn audit_command(forest: Forest, edit rng: random.Rng) {
   write_file("f/growth.csv", sources.growth)
   write_file("f/roads.csv", sources.roads)
 
-  if expected_refusal(forest) is some((start, end)) {
+  sheet = csv.rows(sources.stands, ',')
+  column = sheet[0].find("stand") else panic("each stand has a name")
+  listed: List<Text> = sheet[1..].map(row => "{row[column].trim()}")
+  if expected_refusal(forest, listed) is some((start, end)) {
     run = run_command("f")
     expect run.exit_code == 1 and run.stdout == ""
-    expect run.stderr.starts_with(start) and run.stderr.ends_with(end)
+    expect run.stderr.starts_with(escaped(start)) and run.stderr.ends_with(escaped(end) + "\n")
     return
   }
 
