@@ -61,7 +61,7 @@ So "build" means that the search found no cheaper plan without that road, and no
 
 ## How sure it is
 
-The program has no map. Stands touch, and roads cross them, only where the files say so. All that follows depends on those lists being complete.
+The program has no map. Stands touch, and roads cross them, only where the files say so. All that follows depends on those lists being complete. It also depends on the headings: a column with an unknown heading is ignored, so under `sold?` nothing counts as sold.
 
 **Checked on every run.** The search isn't proved. Its schedule goes through a separate check, and if that fails, the program stops without printing a plan. It's **proved** that in any schedule that passes:
 - No protected stand is cut, and no new road on the way out from a cut crosses one.
@@ -71,14 +71,17 @@ The program has no map. Stands touch, and roads cross them, only where the files
 - The required old forest stands in every decade.
 - The required timber is left after the last decade.
 
+The check doesn't look at the timber goal, the steady flow or the road bill. A schedule that cut only the sold stands would pass it.
+
 **Also proved:**
-- **Ages.** The way they're counted misses no open ground, overstates no old forest, and lets no stand be cut before it has grown or regrown to harvest age, whichever years of their decades the crews pick. It's no stricter than a cut on the decade's last day calls for.
+- **Ages.** Whichever years of their decades the crews pick, ground that hasn't regrown is counted as open, what's counted as old forest really is, and no stand is cut below harvest age. Ages are counted as if each crew came on its decade's last day, and no more strictly.
 - **Input.** If the files are accepted, the forest has just the stands, protected and sold marks, neighbors, growth points, roads and crossings that their rows give, each tied to the stand, table or road that the row names. The proof starts from the rows and the council's settings. Reading those from the files' text, and that good files are accepted, are only tested.
-- **Refusals.** The check passes every schedule that makes the sold cuts and keeps the limits. A forest gets no plan just when it breaks one with nothing cut but its sold stands. Unless that's the timber left, no schedule with the sold cuts could keep them. With just those cuts, the opening or the shortage of old forest that's named is really there, in that decade and with that area, and a sold stand that's refused really may not be cut in decade 1. Too little timber left is named only if those cuts keep the other limits, and with its true figure.
+- **Refusals.** A forest gets no plan just when it breaks a limit with nothing cut but its sold stands. Then no schedule with the sold cuts could keep the limits, unless the breach is too little timber left. That one is named only if the other limits are kept.
+- **The breach that's named.** With just the sold stands cut, the opening, or the shortage of old forest or timber left, is really there, with the decade and figure that are given. A sold stand that's refused really may not be cut in decade 1.
 - **Timber.** A stand's timber is its area times the volume on its growth table's line, to the nearest whole unit. A decade's timber counts each of its cuts once, at the stand's age when the decade starts, and meets the goal just when it's within the tolerance. Its timber left counts every stand once, at its age when the next decade starts.
 - **Ground.** Each decade's open ground and old forest are the total areas of the stands that are open or old in it. Its largest opening is a real one, and none is larger.
 - **Road work.** A road has one job in each decade that it carries timber, with the right stands and cost, and no other jobs. A proposed road is built once, in the first of those decades, and never across a protected stand.
-- **Left standing.** The reasons that depend on the stand alone are true: it's protected, has no road, is behind a new road that would cross a protected stand, is too large, is too young or has no timber. A stand of which any of those is true is always given one of them.
+- **Left standing.** The reasons that depend on the stand alone are true: it's protected, has no road, is behind a new road that would cross a protected stand, is too large, is too young in every decade, or has no timber in any decade when it's old enough. If any of those is true of a stand, it's given one of them.
 
 These proofs are about runs that finish, and don't rule out a crash. They stop at the figures and reasons, before those are put in tables and words.
 
