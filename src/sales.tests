@@ -3,7 +3,13 @@
 import server/scenarios { CommandResult, run_command }
 import ./main
 
-data Case { stands: List<Text>, neighbors: Text = "", settings: Text = usual_settings }
+data Case {
+  stands: List<Text>,
+  last_headings: Text = "sold",
+  neighbors: Text = "",
+  settings: Text = usual_settings,
+  growth: Text = usual_growth,
+}
 
 const shared_settings = `"max_opening_area": 40, "regrowth_years": 10, "old_forest_age": 150, `
   + `"timber_tolerance_percent": 0`
@@ -11,7 +17,7 @@ const shared_settings = `"max_opening_area": 40, "regrowth_years": 10, "old_fore
 const usual_settings =
   `"decades": 2, "min_old_forest_area": 0, "min_harvest_age": 50, "timber_goal": 2000`
 
-const growth = "growth_table,age,volume\nfir,50,100\nfir,100,200\nfir,200,300\nscrub,50,0\n"
+const usual_growth = "growth_table,age,volume\nfir,50,100\nfir,100,200\nfir,200,300\nscrub,50,0\n"
 
 const roads = """
   road,joins,status,build_cost,open_cost,crosses
@@ -23,14 +29,15 @@ fn lines(rows: [Str]) -> Text { rows.join("\n") + "\n" }
 
 // Runs the command with these options, and checks all that it does.
 fn Case.expect_result(self, options: Str, expected: CommandResult) {
+  headings = "stand,area,age,growth_table,road,protected,{@last_headings}"
   scenarios.run(
     main.main,
     autostart: false,
     files: [
       ("f/council.json", "\{{@settings}, {shared_settings}}"),
-      ("f/stands.csv", "stand,area,age,growth_table,road,protected,sold\n{@stands.join("\n")}"),
+      ("f/stands.csv", "{headings}\n{@stands.join("\n")}"),
       ("f/neighbors.csv", "stand,neighbor\n{@neighbors}"),
-      ("f/growth.csv", growth),
+      ("f/growth.csv", @growth),
       ("f/roads.csv", roads),
     ],
     () => { expect run_command("f {options}") == expected },
@@ -193,6 +200,47 @@ test "a sale that isn't a plain yes or no exits with 2" with scenarios {
     exit_code: 2,
     stderr: "harvest: stands.csv: sold: must be true or false, on line 3\n",
   })
+}
+
+test "a sale under another heading like sold, or under none, exits with 2" with scenarios {
+  (heading, named) = each(
+    ("Sold?", `under "Sold?"`),
+    ("is_sold", `under "is_sold"`),
+    ("", "in column 7, which has no heading,"),
+  )
+
+  case = Case {
+    last_headings: heading,
+    stands: ["A,8,70,fir,Main,no,no", "B,10,90,fir,Main,no,yes", "C,10,100,fir,Main,no,"],
+  }
+
+  case.expect_result("--csv harvests", CommandResult {
+    exit_code: 2,
+    stderr: `harvest: stands.csv: line 3: "yes" `
+      + named
+      + ` may mark a sale, but only "sold" is read. Move the mark, or rename the column`
+      + "\n",
+  })
+}
+
+test "other columns about sales, and marks under other headings, are ignored" with scenarios {
+  case = Case {
+    settings: `"decades": 2, "min_old_forest_area": 0, "min_harvest_age": 70, "timber_goal": 7000`,
+    growth: "growth_table,age,volume\nfir,60,420\nfir,80,580\nfir,100,690\nfir,150,840\n",
+    last_headings: "sold,sold_to,resold,thinned",
+    stands: [
+      "A,8,70,fir,Main,no,no,,no,yes",
+      "B,10,90,fir,Main,no,yes,River Mill,no,no",
+      "C,10,100,fir,Main,no,,,,yes",
+      "D,6,60,fir,Main,no,no,,no,",
+    ],
+  }
+
+  case.expect_output("--csv harvests", [
+    harvest_headings,
+    "1,Main,B,10.00,90,6350",
+    "2,Main,C,10.00,110,7200",
+  ])
 }
 
 test "there's no plan if a sold stand is protected, out of reach or too young" with scenarios {
