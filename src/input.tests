@@ -260,6 +260,69 @@ test "any other word for sold is refused" {
   }
 }
 
+const sale_headings: List<Text> = [
+  "",
+  " ",
+  "\u{a0}",
+  "Sold?",
+  "is_sold",
+  "SOLD 2027",
+  "preSold",
+  "sold\u{a0}",
+  "sold\nalready",
+]
+
+const other_headings: List<Text> = ["thinned", "sale", "so ld"]
+
+const marks: List<Text> = [
+  "yes",
+  "Y",
+  " TRUE ",
+  "t",
+  "1",
+  "On",
+  "no",
+  "0",
+  "off",
+  "",
+  "x",
+  "10",
+  "yes, in May",
+  `"y"`,
+]
+
+// Whether a stand with this in its `sold` column is sold.
+fn sells(mark: Str) -> Bool {
+  var sources = marked("no", "")
+  edit_cells(edit sources.stands, rows => { rows[1][6] = mark })
+  parse(sources).stands[0].is_sold catch _ { false }
+}
+
+test "a further column is ignored just when that loses no sale" (seed: u32) {
+  var rng = random.new(seed)
+  written = awkward_forest(edit rng, rng.between(1, 6))
+  heading = rng.choice(sale_headings + other_headings) else panic("there are headings")
+  var sources = files_for(written, edit rng), lost_lines = List<Int>()
+  edit_cells(edit sources.stands, rows => {
+    column = rng.between(0, rows[0].size)
+    var line = 1
+    for at, edit row in rows {
+      mark = if row.all(cell => cell.is_blank()) { "" } else { marks[rng.below(marks.size)] }
+      row.insert(column, if at == 0 { heading } else { mark })
+      if at > 0 and sells(mark) and sale_headings.has(heading) { lost_lines.push(line) }
+      line += 1 + row.sum(cell => cell.count("\n"))
+    }
+  })
+
+  forest = parse(sources) catch e {
+    expect e.source is :stands and e.message.starts_with("line {lost_lines.first() else 0}: ")
+    expect e.message.contains(if heading.is_blank() { "no heading" } else { heading })
+    return
+  }
+
+  expect lost_lines == [] and facts(forest) == facts(written)
+}
+
 test "a number outside its range is refused" {
   expect complaint(:stands, "12.5", each("0", "-1", "1000001"))
     == "area: must be 0.01 to 1000000, on line 2"
