@@ -1,8 +1,5 @@
 # Notes
 
-## Open question
-- **What should happen when a sale breaks one of the council's limits?** A sold stand may be protected, out of reach or too young, or the sold cuts may make too large an opening, or leave too little old forest or timber. The ticket for sold stands doesn't say. For now the limits come first: there's no plan, the command exits with 1, and the breach is named. Planning as if the stand weren't sold would give figures, and cuts next to it, that are wrong once its buyer comes.
-
 ## Rules that must always hold
 1. A protected stand is never cut.
 2. No new road is built across a protected stand, however far that road is from the cut that needs it.
@@ -15,6 +12,7 @@
 9. Every stand, protected or sold mark, neighbor and crossing in the files' own columns counts, for the stand that it names, or else the files are refused.
 10. The last decade's timber left is at least what the council requires, even if the timber goal is missed.
 11. Every plan cuts each sold stand in decade 1. That cut is never moved or dropped to steady the timber or to save road costs, and the reported figures count it once.
+12. Every sale that's marked under a blank heading, or one containing "sold", counts, or the files are refused.
 
 ## Other rules
 - A plan names a decade for each cut, and not a year. So that the limits hold whichever year the crews pick, regrowth is counted from the end of that decade. With 10 years of regrowth, a stand that's cut in decade 1 is open in decades 1 and 2.
@@ -38,6 +36,7 @@
 - The limits cover the plan's own decades, and nothing is held back for the time after them, apart from the old forest and the timber left.
 - Names have to match exactly, apart from spaces around them. An unknown name or setting is refused. A stand's name can't be blank, have a semicolon, or begin or end with a line break, since `crosses` would lose it or take it for another stand's.
 - Extra CSV columns are ignored, but two kinds of cell are refused, since each may be a second neighbor or crossing. One is a filled cell that has no heading, to the right of `neighbor` or `crosses`. The other names a stand under a heading like theirs, such as `neighbor2` or `also crosses`.
+- A yes under a blank heading, or another with "sold" in it, is refused even if `sold` marks that stand too. A heading of nothing but spaces is blank.
 - No two columns of a file may have the same heading, even if they're extra ones.
 - A file in the folder can't be a link to one outside it.
 - A quoted cell may run over several lines. It's refused if it has the commas to be the end of one row and the start of another, since two stray quotation marks would otherwise hide rows.

@@ -39,6 +39,8 @@ It has five files, like those in [example/](example). Use any units of area, vol
 
 Mark a stand as `sold` in stands.csv, with the same words as `protected`. It's cut in decade 1, on every seed and at any number of rounds, even if that takes the decade over its goal, needs a new road or gives no timber. The rest of the plan is chosen around it, and may cut other stands in that decade too.
 
+Only the column `sold` is read, with any capitals. So that a misspelled heading loses no sale, another column of stands.csv is refused if its heading is blank or contains "sold", in any case, and one of its cells is a word for yes: `yes`, `y`, `true`, `t`, `on` or `1`. The command names the heading and the line, and exits with 2. That includes a column of row numbers with no heading, so give it one. **Any other extra column is ignored,** so a sale is still lost if it's marked under `sale` or `contract`, or with an `x` under `sold?`. Check the count of sold stands at the top of the report.
+
 A sold cut has an ordinary row in the harvests, and its road work is listed and paid for as usual. It counts as one of the stand's cuts, so `max_cuts_per_stand` may allow others later. The top of the text report counts the sold stands, if there are any.
 
 A sale doesn't lift the council's limits. There's no plan if a sold stand is protected, out of reach or too young, or if the sold cuts make too large an opening, or leave too little old forest or timber. The command names the breach, and exits with 1.
@@ -61,7 +63,7 @@ So "build" means that the search found no cheaper plan without that road, and no
 
 ## How sure it is
 
-The program has no map. Stands touch, and roads cross them, only where the files say so. All that follows depends on those lists being complete. It also depends on the headings: a column with an unknown heading is ignored, so under `sold?` nothing counts as sold.
+The program has no map. Stands touch, and roads cross them, only where the files say so. All that follows depends on those lists being complete. It also depends on the headings: a column with an unknown heading is ignored, so under `sale` nothing counts as sold.
 
 **Checked on every run.** The search isn't proved. Its schedule goes through a separate check, and if that fails, the program stops without printing a plan. It's **proved** that in any schedule that passes:
 - No protected stand is cut, and no new road on the way out from a cut crosses one.
@@ -86,7 +88,7 @@ The check doesn't look at the timber goal, the steady flow or the road bill. A s
 These proofs are about runs that finish, and don't rule out a crash. They stop at the figures and reasons, before those are put in tables and words.
 
 **Only tested:**
-- Reading the text of the files. Random forests are written to them, with shuffled rows and columns and confusing names, and have to be read back the same. With a second column of neighbors or crossings, or with stray quotation marks, they have to be refused.
+- Reading the text of the files. Random forests are written to them, with shuffled rows and columns and confusing names, and have to be read back the same. With a second column of neighbors, crossings or sales, or with stray quotation marks, they have to be refused.
 - The tables and messages, including the sums for a decade's road cost and a road's timber, the count of sold stands, and the reason that a sold stand may not be cut. The command is run on random forests' files, and every cell of its four CSV tables is compared with a slow model of the rules. The layout of the text report is checked on one plan that was worked out by hand, and a separate script audits plans for 4,900 stands, with and without later cuts and sold stands.
 - The reasons that depend on the rest of the plan: needed as old forest, too large an opening, needed for the timber left, or allowed but not chosen. The model tries each stand in each decade.
 - The search: that its schedules pass the check, choose no cut that has no timber, keep the flow steady and save road work. It finds a good plan, which may not be the best one, so a goal that's narrowly missed may be met with another seed or more rounds. The example's road bill runs from about 160,000 to 260,000 by seed, and a few seeds meet its goal with no new road. Grouping can be weaker where one usable road costs far more than all the others.

@@ -115,6 +115,37 @@ fn StandColumn.stand_in(self, cell: Str) -> Text? {
   none
 }
 
+// The `sold` column may be left out, so a misspelling of its heading would pass for an extra
+// column, and lose its sales.
+fn refuse_lost_sales(headings: [Text], row: [Text], place: Place) {
+  for at, heading in headings {
+    name = column_name(heading)
+    if name == "sold" or not (name.is_blank() or name.contains("sold")) { continue }
+    if not means_yes(row[at]) { continue }
+    column = if name.is_blank() {
+      "in column {at + 1}, which has no heading,"
+    } else {
+      "under \"{heading.trim()}\""
+    }
+
+    fail place.error(
+      "\"{row[at].trim()}\" {column} may mark a sale, but only \"sold\" is read. "
+        + "Move the mark, or rename the column"
+    )
+  }
+}
+
+data Mark is csv.Csv { is_yes: Bool }
+
+// Reads the cell as the `sold` column would, so that the two can't differ over a word.
+fn means_yes(cell: Str) -> Bool {
+  var sheet = csv.Writer.for_programs(',')
+  sheet.write_header<Mark>()
+  sheet.write_cell(cell)
+  options = csv.RecordOptions { trim_cells: true }
+  csv.decode<Mark>(sheet.take_text(), ',', options).any(mark => mark.is_yes) catch _ { false }
+}
+
 // Two stray quotation marks, such as ditto marks, make one cell of all that's between them. That
 // cell starts with the rest of its own row, and ends with the start of a later one.
 fn refuse_swallowed_rows(row: [Text], place: Place) {
@@ -127,6 +158,8 @@ fn refuse_swallowed_rows(row: [Text], place: Place) {
   }
 }
 
+fn column_name(heading: Str) -> Text { heading.trim().lower_ascii() }
+
 fn read_rows<T: csv.Csv + Owned>(
   source: Source,
   text: Str,
@@ -138,7 +171,8 @@ fn read_rows<T: csv.Csv + Owned>(
   {
     var reader = csv.named_reader(text, ',')
     refuse_swallowed_rows(reader.names, Place { source, line: 1 })
-    reader.rename_columns(name => name.trim().lower_ascii())
+    headings = copy reader.names
+    reader.rename_columns(column_name)
     for column in csv.column_names<T>() {
       if not reader.names.has(column) and not optional_columns.has(column) {
         fail InputError { source, message: "there is no column \"{column}\"" }
@@ -151,6 +185,7 @@ fn read_rows<T: csv.Csv + Owned>(
       place = Place { source, line: reader.line }
       refuse_swallowed_rows(reader.row, place)
       if spills is some(column) { column.refuse_spills(reader, place) }
+      if source is :stands { refuse_lost_sales(headings, reader.row, place) }
       rows.push((place, reader.decode<T>(options)))
     }
   } catch e {
