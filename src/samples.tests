@@ -2,7 +2,7 @@
 import ./forest { Council, Forest, Stand }
 import ./growth { GrowthPoint, GrowthTable }
 import ./roads { Network, Road, RoadId, StandId }
-import ./units { Years }
+import ./units { StandArea, TableStocking, Years }
 
 // A stand of area 10. From the age of 100, it holds 1,000 units of timber.
 pub fn stand_aged(age: Years, name: Str = "stand") -> Stand {
@@ -44,5 +44,20 @@ pub fn square_of(side: Size) -> Forest {
   var forest = row_of(List.filled(side * side, Years(100)))
   forest.borders.retain(border => border.1 % side != 0)
   for id in side..side * side { forest.borders.push((id - side, id)) }
+  forest
+}
+
+const fir_points: List<(Years, TableStocking)> = [
+  (20, 40), (40, 220), (60, 420), (80, 580), (100, 690), (150, 840), (200, 900),
+]
+
+// Stands with these areas and ages, on the example's fir table. They don't touch, and share a road.
+pub fn fir_forest(areas_and_ages: [(StandArea, Years)]) -> Forest {
+  points = fir_points.map(((age, stocking)) => GrowthPoint { age, stocking })
+  growth = Frozen.of(GrowthTable { points })
+  var forest = row_of([])
+  forest.stands = areas_and_ages.map(((area, age)) => Stand { ..stand_aged(age), area, growth })
+  forest.council.max_opening_area = 40
+  forest.council.min_harvest_age = 70
   forest
 }
