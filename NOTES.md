@@ -13,6 +13,7 @@
 10. The last decade's timber left is at least what the council requires, even if the timber goal is missed.
 11. Every plan cuts each sold stand in decade 1. That cut is never moved or dropped to steady the timber or to save road costs, and the reported figures count it once.
 12. Every sale that's marked under a blank heading, or one containing "sold", counts, or the files are refused.
+13. A steadier flow or a lower road bill never costs one of the council's limits, or a sold cut.
 
 ## Other rules
 - A plan names a decade for each cut, and not a year. So that the limits hold whichever year the crews pick, regrowth is counted from the end of that decade. With 10 years of regrowth, a stand that's cut in decade 1 is open in decades 1 and 2.
@@ -21,7 +22,7 @@
 - Too little timber left is named in a refusal only if the forest, with just its sold stands cut, breaks no other limit.
 - Where stands are sold, the forest is judged with just those cut, in place of nothing cut. A refusal gives those figures, even if the forest would break the limit without the sales.
 - The lists of neighbors and crossings are trusted to be complete. A stand may have no neighbors, and a proposed road may cross nothing, without the word "none".
-- With no goal, each decade gets what it can without taking from a leaner one. Richer decades aren't held down to the lean ones.
+- With no goal, each decade gets what it can without taking from a leaner one. That goes for the old forest, the openings and the timber left that the decades share, and also where a goal is out of reach. Richer decades aren't held down to the lean ones.
 - Timber, harvest age and old forest go by a stand's age at the start of the decade. A stand isn't old forest in the decade of its cut, and can grow old again later.
 - A stand that's younger than `regrowth_years` today is open ground. Protected stands count as open ground and as old forest like any other.
 - Volume follows straight lines from bare ground through a growth table's points, and stays level after the last. A stand's timber is rounded once, to the nearest whole unit with a half going up, and a stand with none isn't cut, unless that cut is sold.

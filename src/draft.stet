@@ -48,7 +48,7 @@ pub type Draft {
   pub readonly cuts: List<DecadeSet>,
 
   // For each stand, the cuts that no move may take away.
-  sold: List<DecadeSet>,
+  pub readonly sold: List<DecadeSet>,
 
   // For each stand, the first decade in which the search could add a cut, if there is one.
   pub readonly earliest: List<Decade?>,

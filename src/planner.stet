@@ -9,6 +9,7 @@ import ./draft { Draft, as_schedule }
 import ./flow { Pass, SteadyFlow }
 import ./forest { Cuts, Forest }
 import ./grouping { CheapRoads, FlowOnOpenRoads, Targets }
+import ./leveling { level_flow }
 import ./plan { Breach, Plan, approve, keeps_limits, sold_cuts, only_sold }
 import ./sparing { spare_roads }
 
@@ -51,7 +52,7 @@ fn steadied(start: Plan, rounds: Size, edit rng: random.Rng) -> Plan {
     plan = approved(start.forest, improve(draft, flow, pass.share_of(rounds), edit rng))
   }
 
-  plan
+  approved(start.forest, level_flow(Draft.new(plan), rounds, edit rng).cuts)
 }
 
 fn approved(forest: Forest, cuts: [DecadeSet]) -> Plan {

@@ -48,7 +48,13 @@ pub fn square_of(side: Size) -> Forest {
 }
 
 const fir_points: List<(Years, TableStocking)> = [
-  (20, 40), (40, 220), (60, 420), (80, 580), (100, 690), (150, 840), (200, 900),
+  (20, 40),
+  (40, 220),
+  (60, 420),
+  (80, 580),
+  (100, 690),
+  (150, 840),
+  (200, 900),
 ]
 
 // Stands with these areas and ages, on the example's fir table. They don't touch, and share a road.
