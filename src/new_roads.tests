@@ -6,7 +6,7 @@ import ./plan { Plan }
 import ./planner { make_plan }
 import ./roads { Network, Road, RoadId }
 import ./roadwork { road_jobs }
-import ./samples { existing_road, proposed_road, row_of, stand_aged }
+import ./samples { existing_road, fir_forest, proposed_road, row_of, stand_aged }
 import ./units { Area, Cost, Decade, DecadeCount, TimberGoal }
 
 fn existing(joins: RoadId?, open_cost: Cost) -> Road { Road { ..existing_road(joins), open_cost } }
@@ -134,6 +134,23 @@ test "a bridge that a sold stand needs is used, and saves building a spur" {
   forest.stands[0].is_sold = true
   plan = make_plan(forest, rounds: 500, seed: each(1..=3))
   expect meets_goal(forest, plan.cuts) and built_by(plan) == [1] and bill_of(plan) == 5_048_000
+}
+
+test "a bridge that's never built doesn't scatter the work on the other roads" {
+  set_time_limit(120s)
+  (old_forest, build_cost) = each((10, 10_000_000), (0, 1_000_000_000))
+  var forest = fir_forest(List.filled(30, (10, 200)) + [(10, 500)])
+  roads = List.filled(6, existing(none, 1_000)) + [proposed(none, build_cost, 1_000)]
+  forest.network = Network { roads }
+  for id in 0..31 { forest.stands[id].road = id / 5 }
+  forest.council.decades = 5
+  forest.council.old_forest_age = 400
+  forest.council.min_old_forest_area = Area(old_forest)
+  forest.council.timber_goal = 45_000
+  forest.council.timber_tolerance_percent = 0
+
+  plan = with_defaults(forest)
+  expect meets_goal(forest, plan.cuts) and plan.cuts[30] == [] and bill_of(plan) == 5_000
 }
 
 // If a rival schedule meets the goal for less, it needs every road that the plan
