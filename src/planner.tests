@@ -3,10 +3,10 @@ import ./growth { GrowthPoint, GrowthTable }
 import ./model {
   any_forest, flow_of, just_sold, keeps_rules, random_forest, sell_stands, timber_left, uncut,
 }
-import ./roads { Network, Road }
+import ./roads { Network, Road, RoadId }
 import ./roadwork { road_jobs }
 import ./samples { existing_road, proposed_road, row_of, square_of, stand_aged }
-import ./units { Area, Years }
+import ./units { Area, Cost, Years }
 
 fn planned(forest: Forest) -> Plan { make_plan(forest, rounds: 40, seed: 1) }
 
@@ -126,6 +126,28 @@ test "a stand that can never be cut, and the road to it, make no difference to t
   expect make_plan(larger, rounds: 1, seed: seed).cuts == alone.cuts + [[], []]
 }
 
+test "nor does a stand that a limit keeps from being cut, even if nothing else is" (seed: u32) {
+  var rng = random.new(seed)
+  var forest = random_forest(edit rng, 8)
+  decades = forest.council.decades
+  most_left = timber_left(forest, uncut(forest), decades - 1)
+  forest.council.min_timber_left = most_left * rng.between(60, 100) / 100
+  plan = make_plan(forest, rounds: 1, seed: seed) catch _ { return }
+
+  var out_of_reach = copy forest
+  for id in 0..8 {
+    var cuts = uncut(forest), may_be_cut = false
+    for decade in 0..decades {
+      cuts[id] = [decade]
+      may_be_cut = may_be_cut or keeps_rules(forest, cuts)
+    }
+
+    if not may_be_cut { out_of_reach.stands[id].road = none }
+  }
+
+  expect make_plan(out_of_reach, rounds: 1, seed: seed).cuts == plan.cuts
+}
+
 fn Plan.road_cost(self) -> Int { road_jobs(self).sum(job => job.cost) }
 
 // In a few dozen rounds, the grouping often ends in a local best, with two roads sharing decades.
@@ -153,6 +175,31 @@ test "a costly road that may not be built doesn't scatter the work on the rest" 
   for id in 0..16 { forest.stands[id].road = id % 4 }
   forest.stands[16].is_protected = true
   expect road_jobs(well_grouped(forest, each(1..=3))).size == 4
+}
+
+test "roads that the timber doesn't need, however dear, don't scatter the work on the rest" {
+  set_time_limit(120s)
+  seed = each(0..16)
+  var rng = random.new(seed), roads = List.filled(4, existing_road(none))
+  var stands = List.filled_by(16, id => Stand { ..stand_aged(100), road: id % 4 })
+  for road in 4..rng.between(5, 10) {
+    joins: RoadId? = if rng.chance(0.5) { none } else { rng.below(road) }
+    cost = Cost(10.pow(rng.between(3, 12)))
+    roads.push(
+      if rng.chance(0.5) {
+        Road { ..proposed_road(joins, []), build_cost: cost }
+      } else {
+        Road { ..existing_road(joins), open_cost: cost }
+      }
+    )
+
+    stands += List.filled(rng.between(1, 8), Stand { ..stand_aged(100), road })
+  }
+
+  var forest = Forest { ..row_of([]), stands, network: Network { roads } }
+  forest.council.timber_goal = 4_000
+  plan = make_plan(forest, rounds: 1_000, seed: seed)
+  expect plan.flow() == [4_000; 4] and plan.road_cost() == 40
 }
 
 test "the stands on one road are cut together in each rotation" {
