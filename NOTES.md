@@ -28,7 +28,7 @@
 - Volume follows straight lines from bare ground through a growth table's points, and stays level after the last. A stand's timber is rounded once, to the nearest whole unit with a half going up, and a stand with none isn't cut, unless that cut is sold.
 - Stands are cut whole. One that's larger than the opening limit is never cut, so the department has to divide it.
 - The decade that's furthest from the goal is helped first. Going over is as much a miss as falling short, so a goal of under half a stand's timber cuts nothing that isn't sold. A decade that can't be helped doesn't hold the others back.
-- A stand that no plan could cut, and a road that leads only to such stands, don't sway the search. The stand still counts as open ground, old forest and timber left.
+- A stand that no plan could cut, and a road that leads only to such stands, don't sway the search. That includes one that a limit would keep from being cut even if no other were, unless the limit is the timber left and some growth table falls with age. The stand still counts as open ground, old forest and timber left.
 - Saving road work never takes a decade that met the goal outside the tolerance. Any other decade may move by the tolerance from what it would have had.
 - A proposed road is done without if the search finds a cheaper plan that keeps the timber as the line above says, even one that builds other roads. If the bills are equal, the plan with fewer new roads is taken. So a road is built, however dear, where the goal or a higher steady flow needs it, and also where it makes the whole bill smaller.
 - An existing road may be used even where it crosses a protected stand. A proposed road that crosses one is never built, even in part, and nothing on or beyond it is cut.

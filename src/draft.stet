@@ -230,6 +230,33 @@ pub fn Draft.withhold(edit self, stands: [StandId]) {
   if @timber_left < @forest.council.min_timber_left { @clear() }
 }
 
+// Drops every cut that isn't sold, and withholds the stands that a limit then still keeps from
+// being cut. Other cuts would leave them no more room.
+pub fn Draft.withhold_hopeless(edit self) {
+  @clear()
+  may_gain_timber = @forest.stands.any(stand => stand.growth.ever_falls())
+  var hopeless = List<StandId>()
+  for stand in copy @available {
+    if not @has_room_for(stand, may_gain_timber) { hopeless.push(stand) }
+  }
+
+  @withhold(hopeless)
+}
+
+// Where a growth table falls with age, other cuts may add to the timber left, so that limit is no
+// bar.
+fn Draft.has_room_for(edit self, stand: StandId, may_gain_timber: Bool) -> Bool {
+  from = @cuts[stand]
+  for decade in 0..@forest.council.decades {
+    to = from.adding(decade)
+    if to == from or not @allows(stand, to) { continue }
+    limit = @limit_against([Change { stand, from, to }]) else return true
+    if limit is :timber_left and may_gain_timber { return true }
+  }
+
+  false
+}
+
 fn Draft.undo(edit self, move: [Change]) {
   for change in move { @apply(change.undone()) }
 }

@@ -27,20 +27,35 @@ test "one old stand can be cut in place of another" {
   expect draft.try_move([cutting(1, 3), cutting(0, 0).undone()]) is none
 }
 
-test "withholding a stand whose regrowth was relied on still leaves the timber" {
-  // The first stand has 300 at the end if it's cut at once, and nothing if it isn't.
-  var forest = row_of([90, 90])
+fn falling_table() -> Frozen<GrowthTable> {
   points: List<GrowthPoint> = [
     GrowthPoint { age: 100, stocking: 100 },
     GrowthPoint { age: 110, stocking: 0 },
   ]
-  forest.stands[0].growth = Frozen.of(GrowthTable { points })
+  Frozen.of(GrowthTable { points })
+}
+
+test "withholding a stand whose regrowth was relied on still leaves the timber" {
+  // The first stand has 300 at the end if it's cut at once, and nothing if it isn't.
+  var forest = row_of([90, 90])
+  forest.stands[0].growth = falling_table()
   forest.council.min_timber_left = 600
   var draft = Draft.new(approve(forest, [[0], [0]]))
   expect draft.try_move([cutting(0, 0).undone()]) == :timber_left
 
   draft.withhold([0])
   expect draft.cuts[0].is_empty() and keeps_rules(forest, as_schedule(draft.cuts))
+}
+
+test "a stand isn't given up on if another's regrowth could leave the timber in its place" {
+  // The first stand has 300 at the end if it's cut at once, and nothing if it isn't.
+  var forest = row_of([90, 90])
+  forest.stands[0].growth = falling_table()
+  forest.stands[1].area = 1
+  forest.council.min_timber_left = 100
+  var draft = Draft.new(only_sold(forest))
+  draft.withhold_hopeless()
+  expect draft.available == [0, 1] and draft.try_move([cutting(0, 0), cutting(1, 3)]) is none
 }
 
 test "a stand is available from the decade that it's old enough" {

@@ -6,6 +6,10 @@ pub data GrowthPoint { age: Years, stocking: TableStocking }
 pub data GrowthTable { points: List<GrowthPoint> }
   where every i in 1..points.size { points[i - 1].age < points[i].age }
 
+pub fn GrowthTable.ever_falls(self) -> Bool {
+  any at in 1..@points.size { @points[at].stocking < @points[at - 1].stocking }
+}
+
 const bare_ground = GrowthPoint { age: 0, stocking: 0 }
 
 // An area and a stocking are both in hundredths, so their product is in ten-thousandths.

@@ -23,36 +23,33 @@ pub fn make_plan(forest: Forest, rounds: Size, seed: Int) -> Plan {
   }
 
   var rng = random.new(seed)
-  steady = Draft.new(steadied(only_sold(forest), rounds, edit rng))
-  targets = Targets.new(steady)
-  var grouped = steady
+  var draft = steadied(only_sold(forest), rounds, edit rng)
+  targets = Targets.new(draft)
 
   // Straying from the targets usually saves the most, but a tight forest may never get back to
   // them.
   for may_stray in [true, false] {
-    cheap_roads = CheapRoads.new(grouped, targets, may_stray)
-    grouped = Draft.new(approved(forest, improve(grouped, cheap_roads, rounds, edit rng)))
+    draft.adopt(improve(draft, CheapRoads.new(draft, targets, may_stray), rounds, edit rng))
   }
 
-  grouped = spare_roads(grouped, targets, rounds, edit rng)
+  draft = spare_roads(draft, targets, rounds, edit rng)
 
   for pass in Pass.all {
-    flow = FlowOnOpenRoads.new(grouped, targets, pass)
-    grouped = Draft.new(approved(forest, improve(grouped, flow, pass.share_of(rounds), edit rng)))
+    flow = FlowOnOpenRoads.new(draft, targets, pass)
+    draft.adopt(improve(draft, flow, pass.share_of(rounds), edit rng))
   }
 
-  approved(forest, grouped.cuts)
+  approved(forest, draft.cuts)
 }
 
-fn steadied(start: Plan, rounds: Size, edit rng: random.Rng) -> Plan {
-  var plan = start
+fn steadied(start: Plan, rounds: Size, edit rng: random.Rng) -> Draft {
+  var draft = Draft.new(start)
+  draft.withhold_hopeless()
   for pass in Pass.all {
-    draft = Draft.new(plan)
-    flow = SteadyFlow.new(draft, pass)
-    plan = approved(start.forest, improve(draft, flow, pass.share_of(rounds), edit rng))
+    draft.adopt(improve(draft, SteadyFlow.new(draft, pass), pass.share_of(rounds), edit rng))
   }
 
-  approved(start.forest, level_flow(Draft.new(plan), rounds, edit rng).cuts)
+  level_flow(draft, rounds, edit rng)
 }
 
 fn approved(forest: Forest, cuts: [DecadeSet]) -> Plan {

@@ -249,7 +249,7 @@ test "grouping never raises the cost of roads, or moves timber past the toleranc
   forest = any_forest(edit rng, 14)
   start = only_sold(forest) catch _ { return }
   rng = random.new(seed)
-  steady = steadied(start, 2, edit rng)
+  steady = approved(forest, steadied(start, 2, edit rng).cuts)
   plan = make_plan(forest, rounds: 2, seed: seed)
   expect plan.road_cost() <= steady.road_cost()
 
