@@ -221,6 +221,17 @@ fn typical_road_cost(draft: Draft, traffic: Traffic, cost: fn(Road) -> Int) -> F
   F64(total) / F64(max(usable.size, 1))
 }
 
+fn CheapRoads.typical_cost_in_use(self, draft: Draft) -> F64 {
+  var total = 0, count = 0
+  for id, road in draft.forest.network.roads {
+    if @traffic.in_all[id] == 0 { continue }
+    total += road.open_cost + if @charges_for_building { road.build_cost } else { 0 }
+    count += 1
+  }
+
+  max(F64(total) / F64(max(count, 1)), 1.0)
+}
+
 // A road's real cost only falls when its last stand leaves, which gives a search nothing to follow.
 // So it's charged by the fourth root of its stands, and they drift toward its busier decades.
 fn added_charge(cost: Int, stands: Int, added: Int) -> F64 {
@@ -261,8 +272,14 @@ pub CheapRoads is Aim {
   }
 
   fn end_round(edit self, draft: Draft) {
-    factor = if @targets.are_met(draft) { 0.9 } else { @price_rise }
+    is_on_target = @targets.are_met(draft)
+    factor = if is_on_target { 0.9 } else { @price_rise }
     @stray_price = (@stray_price * factor).clamp(1.0, 1_000.0)
+
+    // A dear road that the timber can do without mustn't hide the savings on the others.
+    if is_on_target {
+      @typical_cost = min(@typical_cost, @typical_cost_in_use(draft))
+    }
   }
 
   fn rank(self, draft: Draft) -> List<Int> {
