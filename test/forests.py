@@ -44,14 +44,20 @@ def write_csv(path, headings, rows):
         csv.writer(file).writerows([headings.split(","), *rows])
 
 
-def outcome(folder, seed):
-    command = [os.environ["PROGRAM"], folder, "--seed", str(seed), "--csv", "decades"]
+def outcome(folder, seed, *options):
+    command = [os.environ["PROGRAM"], folder, "--seed", str(seed), "--csv", "decades", *options]
     rows = list(csv.DictReader(subprocess.check_output(command, text=True).splitlines()))
     return Outcome(
         leanest=min(int(row["timber"]) for row in rows),
         bill=sum(int(row["road_cost"]) for row in rows),
         meets_goal=all(row["goal"] == "met" for row in rows),
     )
+
+
+def timed_outcome(*arguments):
+    """Counts processor time, since the scripts run side by side."""
+    start = os.times().children_user
+    return outcome(*arguments), os.times().children_user - start
 
 
 def on_five_seeds(folder):
