@@ -9,7 +9,7 @@ Schedules forest stands for harvest over many decades, within the limits that a 
 
 The same files and options give the same plan. The command exits with 0 for a plan, even one that misses the timber goal, 1 if the forest breaks a limit with nothing cut but its sold stands, 2 for bad input, and 3 if output was lost.
 
-At the default of 10,000 rounds, the example takes a few seconds, 5,000 stands take 5 to 30 seconds, and 100,000 up to about half an hour. Later cuts can take up to twice as long. If one opening may hold a thousand stands, it can take twenty times as long.
+At the default of 10,000 rounds, the example takes a few seconds, 5,000 stands take 5 to 30 seconds, and 100,000 up to about half an hour. Later cuts can take up to twice as long, and so can roads that are listed in hundreds of sections. If one opening may hold a thousand stands, it can take twenty times as long.
 
 ## The forest's folder
 
@@ -96,6 +96,7 @@ These proofs are about runs that finish, and don't rule out a crash. They stop a
 - Later cuts. The leanest decade is compared with every schedule of tiny forests. [slow/example_rotations.py](slow/example_rotations.py) gives the example 30 decades, a tolerance of 5% and up to 4 cuts. It checks that seeds 1 to 5 meet a goal of 30,000, and one of 26,000 that leaves 330,000, in at most three times the time with neither setting.
 - The plan around sold cuts. Its leanest decade and the roads that it builds are compared with every schedule of tiny forests.
 - Needless roads. However dear they are, small forests get the bill that they'd have without them. [test/dear_bridge.py](test/dear_bridge.py) checks that on 400 stands.
+- Long roads. [test/long_road.py](test/long_road.py) checks the time, the leanest decade and the bill for 5,000 stands along a road of 500 sections, and [test/road_layouts.py](test/road_layouts.py) the time for other layouts.
 - New roads. Doing without one keeps the timber within the tolerance, and never raises the bill. The roads that are built are compared with every schedule of tiny forests, and with a hidden schedule in forests of 32 and 224 stands. [slow/example_roads.py](slow/example_roads.py) checks that on seeds 1 to 10, the example builds no road at a goal of 22,000, 25,000 or 27,000, and at most one at 30,000.
 
 [NOTES.md](NOTES.md) has the finer rules.

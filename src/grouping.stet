@@ -1,10 +1,11 @@
 // The aims that group work by road. Opening a road costs the same for one stand as for many, so the
 // cheapest schedule is one that cuts a road's stands together.
 import ./annealing { Aim, full_cooling }
-import ./decade_set { no_decades }
+import ./decade_set { DecadeSet, no_decades }
 import ./draft { Change, Draft, each_decade }
 import ./flow { Pass, SteadyFlow }
 import ./roads { Network, Road, RoadId }
+import ./stretches { Load, Stretches }
 import ./units { Decade }
 
 // The timber that each decade has to stay close to while roads are being saved.
@@ -89,42 +90,59 @@ pub OnTarget is Aim {
   }
 }
 
-// How many stands each road carries timber from.
+// The timber that's loaded on each road, leaving out what only passes over it.
 type Traffic {
-  routes: List<List<RoadId>>,  // For each stand, from the highway inward.
-  by_decade: List<List<Int>>,  // For each road, and then each decade.
-  in_all: List<Int>,           // For each road.
+  roads: List<RoadId?>,        // For each stand.
+  stands: List<List<Int>>,     // For each road, and then each decade.
+  loaded_in: List<DecadeSet>,  // For each road, the decades in which it has any.
 }
 
 fn Traffic.new(draft: Draft) -> Traffic {
-  network = draft.forest.network
+  road_count = draft.forest.network.roads.size
   var traffic = Traffic {
-    routes: draft.forest.stands.map(
-      stand => stand.road.map(road => network.route(road).reversed()) else []
-    ),
-    by_decade: List.filled(network.roads.size, List.filled(draft.forest.council.decades, 0)),
-    in_all: List.filled(network.roads.size, 0),
+    roads: draft.forest.stands.map(stand => stand.road),
+    stands: List.filled(road_count, List.filled(draft.forest.council.decades, 0)),
+    loaded_in: List.filled(road_count, no_decades),
   }
 
-  for stand, to in draft.cuts { traffic.record(Change { stand, from: no_decades, to }) }
+  for change in as_move(draft) { traffic.record(change) }
   traffic
 }
 
+// The move that makes all of the draft's cuts in a forest that has none.
+fn as_move(draft: Draft) -> List<Change> {
+  List.filled_by(draft.cuts.size, stand => Change {
+    stand,
+    from: no_decades,
+    to: draft.cuts[stand],
+  })
+}
+
 fn Traffic.record(edit self, change: Change) {
-  for road in @routes[change.stand] {
-    for decade in change.dropped() { @by_decade[road][decade] -= 1 }
-    for decade in change.added() { @by_decade[road][decade] += 1 }
-    @in_all[road] += cuts_added(change)
+  road = @roads[change.stand] else return
+  for decade in change.added().union(change.dropped()) {
+    @stands[road][decade] += cuts_added_in(change, decade)
+    others = @loaded_in[road].without(decade)
+    @loaded_in[road] = if @stands[road][decade] > 0 { others.adding(decade) } else { others }
   }
 }
 
-// What's spent on each road, over all the decades.
-fn Traffic.costs(self, network: Network) -> List<Int> {
-  List.filled_by(network.roads.size, id => {
-    road = network.roads[id]
-    decades = @by_decade[id].count(stands => stands > 0)
-    if decades > 0 { road.build_cost + road.open_cost * decades } else { 0 }
-  })
+// For each road, the decades in which it carries timber.
+fn Traffic.open_in(self, network: Network) -> List<DecadeSet> {
+  on_the_way_out(network, @loaded_in)
+}
+
+// Gives each road the decades of all those beyond it, as well as its own.
+fn on_the_way_out(network: Network, take decades: List<DecadeSet>) -> List<DecadeSet> {
+  for id, road in reverse network.roads {
+    if road.joins is some(next) { decades[next] = decades[next].union(decades[id]) }
+  }
+
+  decades
+}
+
+fn cost_of(road: Road, open_in: DecadeSet) -> Int {
+  if open_in.is_empty() { 0 } else { road.build_cost + road.open_cost * open_in.size() }
 }
 
 // What a draft spends on each road, and the proposed ones that it builds.
@@ -132,13 +150,14 @@ pub data Bill { by_road: List<Int>, built: List<RoadId> }
 
 pub fn Bill.new(draft: Draft) -> Bill {
   network = draft.forest.network
-  traffic = Traffic.new(draft)
-  var built = List<RoadId>()
-  for id, road in network.roads {
-    if road.status is :proposed and traffic.in_all[id] > 0 { built.push(id) }
+  var bill = Bill { by_road: [], built: [] }
+  for id, open_in in Traffic.new(draft).open_in(network) {
+    road = network.roads[id]
+    bill.by_road.push(cost_of(road, open_in))
+    if road.status is :proposed and not open_in.is_empty() { bill.built.push(id) }
   }
 
-  Bill { by_road: traffic.costs(network), built }
+  bill
 }
 
 // A new road marks the land for good, so fewer of them settle a tie.
@@ -152,16 +171,34 @@ fn cuts_added_in(change: Change, decade: Decade) -> Int {
   Int(change.to.has(decade)) - Int(change.from.has(decade))
 }
 
-// Adds up `count` over the changes whose stands use the road. A road is as many steps from the
-// highway on one route as on any other, so only that step has to be looked at.
-fn Traffic.sum_on(
-  self,
-  road: RoadId,
-  step: Size,
-  changes: [Change],
-  count: fn(Change) -> Int,
-) -> Int {
-  changes.sum(change => if @routes[change.stand].get(step) == road { count(change) } else { 0 })
+// The charges for building roads, and for opening them in each decade.
+type Charges { to_build: Stretches, built: Load, to_open: Stretches, opened: List<Load> }
+
+fn Charges.new(draft: Draft, charges_for_building: Bool) -> Charges {
+  to_build =
+    Stretches.new(draft.forest, road => if charges_for_building { road.build_cost } else { 0 })
+  to_open = Stretches.new(draft.forest, road => road.open_cost)
+  built = to_build.no_load()
+  opened = List.filled(draft.forest.council.decades, to_open.no_load())
+  var charges = Charges { to_build, built, to_open, opened }
+  for change in as_move(draft) { charges.record(change) }
+  charges
+}
+
+fn Charges.record(edit self, change: Change) {
+  @to_build.add(edit @built, change.stand, cuts_added(change))
+  for decade in change.added().union(change.dropped()) {
+    @to_open.add(edit @opened[decade], change.stand, cuts_added_in(change, decade))
+  }
+}
+
+fn Charges.added_by(self, move: [Change]) -> F64 {
+  var added = @to_build.added_charge(@built, move, cuts_added)
+  each_decade(move, decade => {
+    added += @to_open.added_charge(@opened[decade], move, change => cuts_added_in(change, decade))
+  })
+
+  added
 }
 
 // Spends as little on roads as the timber targets allow. In a small forest, one stand is more than
@@ -170,6 +207,7 @@ fn Traffic.sum_on(
 pub type CheapRoads {
   targets: Targets,
   traffic: Traffic,
+  charges: Charges,
   typical_cost: F64,
   typical_yield: F64,
   may_stray: Bool,
@@ -182,10 +220,14 @@ pub type CheapRoads {
 }
 
 pub fn CheapRoads.new(draft: Draft, targets: Targets, may_stray: Bool) -> CheapRoads {
-  typical_yield = SteadyFlow.new(draft).typical_yield
-  traffic = Traffic.new(draft)
-  typical_cost = typical_road_cost(draft, traffic, road => road.build_cost + road.open_cost)
-  CheapRoads { targets, traffic, typical_cost, typical_yield, may_stray }
+  CheapRoads {
+    targets,
+    traffic: Traffic.new(draft),
+    charges: Charges.new(draft, charges_for_building: true),
+    typical_cost: typical_road_cost(draft, usable_in(draft), with_building: true),
+    typical_yield: SteadyFlow.new(draft).typical_yield,
+    may_stray,
+  }
 }
 
 // For a draft that can only use roads that have been chosen already. The search takes them as
@@ -196,14 +238,11 @@ pub fn CheapRoads.on_chosen_roads(
   rounds: Size,
   heat: F64,
 ) -> CheapRoads {
-  traffic = Traffic.new(draft)
-
-  // Straying needs a price even if the roads cost nothing to open.
-  typical_cost = max(typical_road_cost(draft, traffic, road => road.open_cost), 1.0)
   CheapRoads {
     targets,
-    traffic,
-    typical_cost,
+    traffic: Traffic.new(draft),
+    charges: Charges.new(draft, charges_for_building: false),
+    typical_cost: typical_road_cost(draft, usable_in(draft), with_building: false),
     typical_yield: SteadyFlow.new(draft).typical_yield,
     may_stray: true,
     price_rise: (20.0 / F64(rounds)).exp(),  // It can reach its top in a quarter of the rounds.
@@ -212,63 +251,46 @@ pub fn CheapRoads.on_chosen_roads(
   }
 }
 
-// The search overlooks savings that are far below this, so roads that no cut can use are left out.
-fn typical_road_cost(draft: Draft, traffic: Traffic, cost: fn(Road) -> Int) -> F64 {
-  var usable = Set<RoadId>()
-  for stand in draft.available { usable.extend(traffic.routes[stand]) }
-  roads = draft.forest.network.roads
-  total = usable.keys().sum(id => cost(roads[id]))
-  F64(total) / F64(max(usable.size, 1))
+// For each road, the first decades in which it could carry the timber of the available stands.
+fn usable_in(draft: Draft) -> List<DecadeSet> {
+  var decades = List.filled(draft.forest.network.roads.size, no_decades)
+  for stand, earliest in draft.earliest {
+    first = earliest else continue
+    road = draft.road_to(stand)
+    decades[road] = decades[road].adding(first)
+  }
+
+  on_the_way_out(draft.forest.network, decades)
 }
 
-fn CheapRoads.typical_cost_in_use(self, draft: Draft) -> F64 {
+// The search overlooks savings that are far below this, so roads with no decade of use are left
+// out.
+fn typical_road_cost(draft: Draft, used_in: [DecadeSet], with_building: Bool) -> F64 {
   var total = 0, count = 0
   for id, road in draft.forest.network.roads {
-    if @traffic.in_all[id] == 0 { continue }
-    total += road.open_cost + if @charges_for_building { road.build_cost } else { 0 }
+    if used_in[id].is_empty() { continue }
+    total += road.open_cost + if with_building { road.build_cost } else { 0 }
     count += 1
   }
 
+  // Straying needs a price even if the roads cost nothing.
   max(F64(total) / F64(max(count, 1)), 1.0)
-}
-
-// A road's real cost only falls when its last stand leaves, which gives a search nothing to follow.
-// So it's charged by the fourth root of its stands, and they drift toward its busier decades.
-fn added_charge(cost: Int, stands: Int, added: Int) -> F64 {
-  if cost == 0 or added == 0 { return 0.0 }
-  F64(cost) * (F64(stands + added).sqrt().sqrt() - F64(stands).sqrt().sqrt())
 }
 
 pub CheapRoads is Aim {
   fn loss(self, draft: Draft, move: [Change]) -> F64? {
     stray = F64(@targets.added_stray(draft, move)) / @typical_yield
     if stray > 0.0 and not @may_stray { return none }
-
-    var loss = stray * @stray_price * @typical_cost
-    for at, change in move {
-      earlier = move[..at]
-      for step, id in @traffic.routes[change.stand] {
-        road = draft.forest.network.roads[id]
-        if @charges_for_building {
-          in_all = @traffic.in_all[id] + @traffic.sum_on(id, step, earlier, cuts_added)
-          loss += added_charge(road.build_cost, in_all, cuts_added(change))
-        }
-
-        for decade in change.added().union(change.dropped()) {
-          stands = @traffic.by_decade[id][decade]
-            + @traffic.sum_on(id, step, earlier, other => cuts_added_in(other, decade))
-          loss += added_charge(road.open_cost, stands, cuts_added_in(change, decade))
-        }
-      }
-    }
-
-    loss
+    stray * @stray_price * @typical_cost + @charges.added_by(move)
   }
 
   fn typical_loss(self) -> F64 { @heat * @typical_cost / 6.0 }
 
   fn record(edit self, move: [Change]) {
-    for change in move { @traffic.record(change) }
+    for change in move {
+      @traffic.record(change)
+      @charges.record(change)
+    }
   }
 
   fn end_round(edit self, draft: Draft) {
@@ -278,28 +300,33 @@ pub CheapRoads is Aim {
 
     // A dear road that the timber can do without mustn't hide the savings on the others.
     if is_on_target {
-      @typical_cost = min(@typical_cost, @typical_cost_in_use(draft))
+      open_in = @traffic.open_in(draft.forest.network)
+      @typical_cost = min(@typical_cost, typical_road_cost(draft, open_in, @charges_for_building))
     }
   }
 
   fn rank(self, draft: Draft) -> List<Int> {
-    [Int(not @targets.are_met(draft)), @traffic.costs(draft.forest.network).sum()]
+    network = draft.forest.network
+    var total = 0
+    for id, open_in in @traffic.open_in(network) { total += cost_of(network.roads[id], open_in) }
+    [Int(not @targets.are_met(draft)), total]
   }
 }
 
 // Wins back what timber it can on the roads that are open already.
-pub type FlowOnOpenRoads { flow: SteadyFlow, targets: Targets, traffic: Traffic }
+pub type FlowOnOpenRoads { flow: SteadyFlow, targets: Targets, open_in: List<DecadeSet> }
 
 pub fn FlowOnOpenRoads.new(draft: Draft, targets: Targets, pass: Pass) -> FlowOnOpenRoads {
-  FlowOnOpenRoads { flow: SteadyFlow.new(draft, pass), targets, traffic: Traffic.new(draft) }
+  open_in = Traffic.new(draft).open_in(draft.forest.network)
+  FlowOnOpenRoads { flow: SteadyFlow.new(draft, pass), targets, open_in }
 }
 
 pub FlowOnOpenRoads is Aim {
   fn loss(self, draft: Draft, move: [Change]) -> F64? {
     for change in move {
-      for decade in change.added() {
-        // If a stand's own road is open, so is the rest of its way out.
-        if @traffic.by_decade[draft.road_to(change.stand)][decade] == 0 { return none }
+      // If a stand's own road is open, so is the rest of its way out.
+      if not change.added().difference(@open_in[draft.road_to(change.stand)]).is_empty() {
+        return none
       }
     }
 

@@ -1,17 +1,23 @@
 import random
-import ./decade_set { DecadeSet }
 import ./draft { as_schedule }
-import ./model { any_forest, random_cuts }
+import ./model { any_forest, random_cuts, way_out }
 import ./plan { approve, only_sold }
 import ./roadwork { road_jobs }
 
-// What the search charges for the whole draft, which a loss is a change in.
+// What the search charges for the whole draft, which a loss is a change in. These forests have so
+// few roads that each is charged by itself.
 fn whole_charge(draft: Draft) -> F64 {
-  traffic = Traffic.new(draft)
+  forest = draft.forest
   var total = 0.0
-  for id, road in draft.forest.network.roads {
-    total += added_charge(road.build_cost, 0, traffic.in_all[id])
-    for stands in traffic.by_decade[id] { total += added_charge(road.open_cost, 0, stands) }
+  for id, road in forest.network.roads {
+    var stands = List.filled(forest.council.decades, 0)
+    for stand, cuts in as_schedule(draft.cuts) {
+      if not way_out(forest, forest.stands[stand].road).has(id) { continue }
+      for decade in cuts { stands[decade] += 1 }
+    }
+
+    total += F64(road.build_cost) * F64(stands.sum()).pow(0.25)
+    for count in stands { total += F64(road.open_cost) * F64(count).pow(0.25) }
   }
 
   total
