@@ -1,7 +1,7 @@
-// Chooses when to cut each stand, in four stages. The first steadies the timber. The second
-// groups work by road, and the third tries doing without each new road, both within the council's
-// tolerance for timber. The fourth steadies the timber again, on just the roads that are left. So
-// the council never has to put a price on timber.
+// Chooses when to cut each stand, in four stages. The first steadies the timber, and levels it
+// where a limit is tight. The second groups work by road, and the third tries doing without each
+// new road, both within the council's tolerance for timber. The fourth steadies the timber again,
+// on just the roads that are left. So the council never has to put a price on timber.
 import random
 import ./annealing { improve }
 import ./decade_set { DecadeSet }
