@@ -25,6 +25,17 @@ test "one large cut doesn't take the timber that would serve several decades" {
   expect make_plan(forest, rounds: 1_000, seed: each(1..=5)).cuts == [[], [0], [1], [], [2]]
 }
 
+test "early decades that share a few small stands don't leave the middle ones to go short" {
+  set_time_limit(120s)
+  early: List<(StandArea, Years)> = [(1, 330), (2, 330), (3, 330), (4, 330)]
+  var forest = fir_forest(early + List.filled_by(100, i => (StandArea(5 + i % 21), Years(300))))
+  forest.council.decades = 23
+  forest.council.min_harvest_age = 330
+  forest.council.min_old_forest_area = 1_314
+  flow = planned_flow(forest, rounds: 3_000, seed: each(1..=3))
+  expect flow[..3].min() == 2_700 and flow[3..].all(timber => timber >= 6_300)
+}
+
 type TightLimit = old_forest | timber_left | opening
 
 // Sets the limit to just what the schedule needs.

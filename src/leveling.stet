@@ -39,7 +39,7 @@ pub fn level_flow(take draft: Draft, rounds: Size, edit rng: random.Rng) -> Draf
     failures = if lift.decades_below(draft, lift.level).is_empty() { 0 } else { failures + 1 }
     if failures == tries_per_level {
       // Those that are only just above the level are most likely held back by the same limit.
-      rising = rising.difference(lift.decades_below(draft, lift.level + lift.largest_yield / 4))
+      rising = rising.difference(lift.decades_below(draft, lift.level + lift.level / 20))
       failures = 0
     }
   }
