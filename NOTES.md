@@ -12,7 +12,7 @@
 9. Every stand, protected or sold mark, neighbor and crossing in the files' own columns counts, for the stand that it names, or else the files are refused.
 10. The last decade's timber left is at least what the council requires, even if the timber goal is missed.
 11. Every plan cuts each sold stand in decade 1. That cut is never moved or dropped to steady the timber or to save road costs, and the reported figures count it once.
-12. Every sale that's marked under a blank heading, or one containing "sold", counts, or the files are refused.
+12. Every sale that's marked with a word for yes under a blank heading, or one containing "sold", counts, or the files are refused.
 13. A steadier flow or a lower road bill never costs one of the council's limits, or a sold cut.
 
 ## Other rules

@@ -88,14 +88,14 @@ The check doesn't look at the timber goal, the steady flow or the road bill. A s
 These proofs are about runs that finish, and don't rule out a crash. They stop at the figures and reasons, before those are put in tables and words.
 
 **Only tested:**
-- Reading the text of the files. Random forests are written to them, with shuffled rows and columns and confusing names, and have to be read back the same. With a second column of neighbors, crossings or sales, or with stray quotation marks, they have to be refused.
+- Reading the text of the files. Random forests are written to them, with shuffled rows and columns and confusing names, and have to be read back the same. With a second column of neighbors or crossings, a sale under a blank heading or one like `sold`, or stray quotation marks, they have to be refused.
 - The tables and messages, including the sums for a decade's road cost and a road's timber, the count of sold stands, and the reason that a sold stand may not be cut. The command is run on random forests' files, and every cell of its four CSV tables is compared with a slow model of the rules. The layout of the text report is checked on one plan that was worked out by hand, and a separate script audits plans for 4,900 stands, with and without later cuts and sold stands.
 - The reasons that depend on the rest of the plan: needed as old forest, too large an opening, needed for the timber left, or allowed but not chosen. The model tries each stand in each decade.
 - The search: that its schedules pass the check, choose no cut that has no timber, keep the flow steady and save road work. It finds a good plan, which may not be the best one, so a goal that's narrowly missed may be met with another seed or more rounds. The example's road bill runs from about 160,000 to 260,000 by seed, and a few seeds meet its goal with no new road. Grouping can be weaker where the plan needs one road that costs far more to open than all the others.
 - Lean decades. Where old forest, the opening limit or the timber left is tight, each decade is compared with a hidden, even schedule, and has to get nine tenths as much. [test/lean_decades.py](test/lean_decades.py) checks that on seeds 1 to 5, every decade of the example gets 4,700 when 500,000 has to be left, and 6,700 when 480,000 has to be.
 - Later cuts. The leanest decade is compared with every schedule of tiny forests. [slow/example_rotations.py](slow/example_rotations.py) gives the example 30 decades, a tolerance of 5% and up to 4 cuts. It checks that seeds 1 to 5 meet a goal of 30,000, and one of 26,000 that leaves 330,000, in at most three times the time with neither setting.
 - The plan around sold cuts. Its leanest decade and the roads that it builds are compared with every schedule of tiny forests.
-- Needless roads. However dear they are, small forests get the bill that they'd have without them. [test/dear_bridge.py](test/dear_bridge.py) checks that on 400 stands.
+- Needless roads. However dear they are, small forests get the bill that they'd have without them. [test/dear_bridge.py](test/dear_bridge.py) checks a dear bridge beside 400 stands.
 - Long roads. [test/long_road.py](test/long_road.py) checks the time, the leanest decade and the bill for 5,000 stands along a road of 500 sections, and [test/road_layouts.py](test/road_layouts.py) the time for other layouts.
 - New roads. Doing without one keeps the timber within the tolerance, and never raises the bill. The roads that are built are compared with every schedule of tiny forests, and with a hidden schedule in forests of 32 and 224 stands. [slow/example_roads.py](slow/example_roads.py) checks that on seeds 1 to 10, the example builds no road at a goal of 22,000, 25,000 or 27,000, and at most one at 30,000.
 
