@@ -8,10 +8,11 @@ import ./decade_set { DecadeSet }
 import ./draft { Draft, as_schedule }
 import ./flow { Pass, SteadyFlow }
 import ./forest { Cuts, Forest }
-import ./grouping { CheapRoads, FlowOnOpenRoads, Targets }
+import ./grouping { CheapRoads, FlowOnOpenRoads }
 import ./leveling { level_flow }
 import ./plan { Breach, Plan, approve, keeps_limits, sold_cuts, only_sold }
 import ./sparing { spare_roads }
+import ./targets { Targets }
 
 // Fails just when the forest breaks a limit with nothing cut but its sold stands.
 pub fn make_plan(forest: Forest, rounds: Size, seed: Int) -> Plan {

@@ -4,8 +4,9 @@
 import random
 import ./annealing { improve }
 import ./draft { Draft }
-import ./grouping { Bill, CheapRoads, OnTarget, Targets }
+import ./grouping { Bill, CheapRoads }
 import ./roads { Network, RoadId }
+import ./targets { OnTarget, Targets }
 
 // A sweep has one trial for each new road. Others may be built in its place, for less than this
 // percentage of its cost. A trial tends to use every road that it may, so less is tried first.
