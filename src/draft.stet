@@ -18,6 +18,13 @@ pub fn Change.added(self) -> DecadeSet { @to.difference(@from) }
 
 pub fn Change.dropped(self) -> DecadeSet { @from.difference(@to) }
 
+// Each of these is negative if the stand loses cuts.
+pub fn Change.cuts_added(self) -> Int { @to.size() - @from.size() }
+
+pub fn Change.cuts_added_in(self, decade: Decade) -> Int {
+  Int(@to.has(decade)) - Int(@from.has(decade))
+}
+
 // The decades that gain or lose a cut, and those whose cut then comes at another age.
 fn Change.decades(self) -> DecadeSet {
   moved = @added().union(@dropped())
@@ -182,6 +189,11 @@ pub fn Draft.rotation(self) -> Int {
 // The timber that the decade would have if the move were made.
 pub fn Draft.timber_after(self, move: [Change], decade: Decade) -> Int {
   @timber[decade] + move.sum(change => @added_timber(change, decade))
+}
+
+// The move that makes all of the draft's cuts in a forest that has none.
+pub fn Draft.as_move(self) -> List<Change> {
+  List.filled_by(@cuts.size, stand => Change { stand, from: no_decades, to: @cuts[stand] })
 }
 
 // A limit that a move would break. If it would break several, the first of these is named.

@@ -3,8 +3,9 @@
 // doesn't need. Here a road is taken away whole, and the search has to make up for it.
 import random
 import ./annealing { improve }
+import ./bill { Bill }
 import ./draft { Draft }
-import ./grouping { Bill, CheapRoads }
+import ./grouping { CheapRoads }
 import ./roads { Network, RoadId }
 import ./targets { OnTarget, Targets }
 

@@ -19,7 +19,7 @@ test "from any plan, sparing roads keeps the rules and the timber, and never cos
   expect after.road_cost() <= before.road_cost()
 
   bill = Bill.new(spared)
-  expect bill.by_road.sum() == after.road_cost()
+  expect bill.total() == after.road_cost()
   expect bill.built == road_jobs(after).filter(job => job.builds_road).map(job => job.road).sorted()
 
   percent = forest.council.timber_tolerance_percent

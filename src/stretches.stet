@@ -1,6 +1,5 @@
-// What a search charges for the use of roads. A road's real cost only falls when its last stand
-// leaves, which gives a search nothing to follow. So it's charged by the fourth root of its stands,
-// and they drift toward its busier decades.
+// How charges.stet works out the charge for a road. It's the road's cost times the fourth root of
+// its stands, so they drift toward its busier decades.
 //
 // A long road may be listed in thousands of sections, too many to charge at each move. So sections
 // are joined into stretches, and any way out has only a few of those. A stand that uses part of a

@@ -26,15 +26,13 @@ fn deep_forest(size: Size, edit rng: random.Rng) -> Forest {
 
 fn cutting(stand: StandId) -> Change { Change { stand, from: no_decades, to: DecadeSet.of([0]) } }
 
-fn cuts_added(change: Change) -> Int { change.to.size() - change.from.size() }
-
 test "a stand that's cut alone is charged what its way out costs" (seed: u32) {
   var rng = random.new(seed)
   forest = deep_forest(rng.between(1, 150), edit rng)
   stretches = Stretches.new(forest, road => road.open_cost)
   for stand in 0..forest.stands.size {
     cost = F64(forest.network.route(stand).sum(id => forest.network.roads[id].open_cost))
-    charge = stretches.added_charge(stretches.no_load(), [cutting(stand)], cuts_added)
+    charge = stretches.added_charge(stretches.no_load(), [cutting(stand)], Change.cuts_added)
     expect (charge - cost).abs() <= cost / 100.0
   }
 }
@@ -49,10 +47,10 @@ test "a move is charged as its changes would be, one after the other" (seed: u32
   dropping = Change { stand: cut[0], from: DecadeSet.of([0]), to: no_decades }
   var move: List<Change> = [dropping, cutting(rng.below(100))], in_turn = 0.0
   rng.shuffle(edit move)
-  at_once = stretches.added_charge(load, move, cuts_added)
+  at_once = stretches.added_charge(load, move, Change.cuts_added)
   for change in move {
-    in_turn += stretches.added_charge(load, [change], cuts_added)
-    stretches.add(edit load, change.stand, cuts_added(change))
+    in_turn += stretches.added_charge(load, [change], Change.cuts_added)
+    stretches.add(edit load, change.stand, change.cuts_added())
   }
 
   expect (at_once - in_turn).abs() < 0.01
