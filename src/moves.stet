@@ -6,17 +6,24 @@ import ./draft { Change, Draft }
 import ./roads { StandId }
 import ./units { Decade, DecadeCount }
 
+// The mix of moves. A change to one stand is often blocked by a limit, or unsettles two decades, so
+// most moves bring in a second stand. Usually the two trade cuts, which disturbs the flow least.
+// The sizes of these chances were only found by trial.
+const chance_of_one_stand = 0.3
+const chance_of_neighbor = 0.25  // That a second stand is one that touches the first.
+const chance_of_trade = 0.75     // That two stands trade cuts, and don't each change at random.
+
 // Fills `move` with a new decade for one cut, and usually a change that makes room for that.
 pub fn propose(draft: Draft, edit rng: random.Rng, edit move: List<Change>) {
   first = random_change(draft, random_stand(draft.available, edit rng), edit rng)
   neighbors = draft.neighbors[first.stand]
   move.clear()
   move.push(first)
-  if rng.chance(0.3) { return }
+  if rng.chance(chance_of_one_stand) { return }
 
   // A neighbor makes room in an opening. Any stand can make room in the flow, the old forest or the
   // timber left.
-  is_neighbor = not neighbors.is_empty() and rng.chance(0.25)
+  is_neighbor = not neighbors.is_empty() and rng.chance(chance_of_neighbor)
   other = if is_neighbor {
     random_stand(neighbors, edit rng)
   } else {
@@ -24,7 +31,7 @@ pub fn propose(draft: Draft, edit rng: random.Rng, edit move: List<Change>) {
   }
 
   if other == first.stand { return }
-  if rng.chance(0.75) {
+  if rng.chance(chance_of_trade) {
     // The two stands take each other's cuts, in some or all of the decades.
     from = draft.cuts[other]
     traded = decades_to_trade(draft, first.from, edit rng)

@@ -37,6 +37,21 @@ pub fn Targets.are_met(self, draft: Draft) -> Bool {
   every decade, timber in draft.timber { @stray(decade, timber) == 0 }
 }
 
+// The sizes of the next four were only found by trial.
+
+// A draft that strays by more than this share of a typical stand's timber seldom gets back.
+const reach = 0.5
+
+// The search starts at a temperature of a typical stand's timber over this. It has only a small gap
+// to close, so it starts cooler than a search of the flow.
+const temperatures_per_stand = 20.0
+
+// It ends at this share of the tolerance, which is cool enough to stay inside that.
+const last_temperature_per_tolerance = 0.5
+
+// However wide the tolerance is, it ends at no more than this share of its first temperature.
+const least_cooling = 0.3
+
 // Gets a draft back to the targets, whatever its roads cost.
 pub type OnTarget { targets: Targets, typical_yield: F64 }
 
@@ -46,14 +61,15 @@ pub fn OnTarget.new(draft: Draft, targets: Targets) -> OnTarget {
 
 // Whether the draft is close enough that searching on may get it there.
 pub fn OnTarget.is_within_reach(self, draft: Draft) -> Bool {
-  F64(@rank(draft)[0]) <= @typical_yield / 2.0
+  F64(@rank(draft)[0]) <= @typical_yield * reach
 }
 
 // A search finds the targets soonest while it's still warm, so it's cooled only as far as the
 // tolerance calls for.
 pub fn OnTarget.cooling(self) -> F64 {
   tolerance = F64(@targets.tolerance.sum()) / F64(@targets.tolerance.size)
-  (tolerance / 2.0 / max(@typical_loss(), 1.0)).clamp(full_cooling, 0.3)
+  last_temperature = tolerance * last_temperature_per_tolerance
+  (last_temperature / max(@typical_loss(), 1.0)).clamp(full_cooling, least_cooling)
 }
 
 // Aiming at the middle of the tolerance keeps a decade inside it while the others catch up.
@@ -70,10 +86,11 @@ pub OnTarget is Aim {
         - @charge(decade, draft.timber[decade])
     })
 
+    // Outside the tolerance, a charge counts each unit of timber twice.
     F64(added) / 2.0
   }
 
-  fn typical_loss(self) -> F64 { @typical_yield / 20.0 }
+  fn typical_loss(self) -> F64 { @typical_yield / temperatures_per_stand }
 
   fn record(edit self, _move: [Change]) {}
 
