@@ -1,10 +1,9 @@
 import random
 import ./growth { GrowthPoint, GrowthTable }
-import ./model {
-  any_forest, flow_of, ground_in, has_bare_cut, just_sold, keeps_rules, random_cuts, timber_left,
-}
+import ./model { flow_of, ground_in, has_bare_cut, just_sold, keeps_rules, timber_left }
 import ./openings { largest_opening }
 import ./plan { approve, only_sold }
+import ./random_forests { any_forest, random_cuts }
 import ./samples { row_of }
 
 fn cutting(stand: StandId, decade: Decade) -> Change {

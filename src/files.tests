@@ -4,7 +4,7 @@ import random
 import ./forest { Council, Forest }
 import ./growth { GrowthTable }
 import ./input { Sources }
-import ./model { uneven_forest }
+import ./random_forests { uneven_forest }
 import ./roads { Network, RoadId }
 
 // Names that are easy to confuse with each other, or with a row's number, or that need quotes.

@@ -1,7 +1,8 @@
 import random
 import ./draft { as_schedule }
-import ./model { any_forest, random_cuts, way_out }
+import ./model { way_out }
 import ./plan { approve, only_sold }
+import ./random_forests { any_forest, random_cuts }
 import ./roadwork { road_jobs }
 
 // What the search charges for the whole draft, which a loss is a change in. These forests have so

@@ -1,7 +1,8 @@
 import ./draft { as_schedule }
 import ./forest { Cuts }
-import ./model { flow_of, keeps_rules, random_plan }
+import ./model { flow_of, keeps_rules }
 import ./plan { approve }
+import ./random_forests { random_plan }
 import ./samples { row_of }
 
 test "from any plan, leveling keeps the rules, and never leaves the flow worse" (seed: u32) {

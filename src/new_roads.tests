@@ -1,9 +1,10 @@
 // Which proposed roads a plan builds.
 import random
 import ./forest { Cuts, Forest, Stand }
-import ./model { flow_of, keeps_rules, random_forest, way_out }
+import ./model { flow_of, keeps_rules, way_out }
 import ./plan { Plan }
 import ./planner { make_plan }
+import ./random_forests { random_forest }
 import ./roads { Network, Road, RoadId }
 import ./roadwork { road_jobs }
 import ./samples { existing_road, fir_forest, proposed_road, row_of, stand_aged }

@@ -1,5 +1,6 @@
 import random
-import ./model { flow_of, random_plan }
+import ./model { flow_of }
+import ./random_forests { random_plan }
 import ./roads { Network }
 import ./samples { existing_road, proposed_road, row_of }
 

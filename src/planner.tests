@@ -1,8 +1,7 @@
 import ./forest { Stand }
 import ./growth { GrowthPoint, GrowthTable }
-import ./model {
-  any_forest, flow_of, just_sold, keeps_rules, random_forest, sell_stands, timber_left, uncut,
-}
+import ./model { flow_of, just_sold, keeps_rules, timber_left, uncut }
+import ./random_forests { any_forest, random_forest, sell_stands }
 import ./roads { Network, Road, RoadId }
 import ./roadwork { road_jobs }
 import ./samples { existing_road, proposed_road, row_of, square_of, stand_aged }

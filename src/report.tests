@@ -1,8 +1,9 @@
 import random
 import ./audit { expected_tables }
 import ./growth { GrowthPoint, GrowthTable }
-import ./model { random_plan, reason_standing }
+import ./model { reason_standing }
 import ./plan { approve, only_sold }
+import ./random_forests { random_plan }
 import ./roads { Network }
 import ./samples { existing_road, proposed_road, row_of }
 

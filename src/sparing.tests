@@ -1,6 +1,7 @@
 import ./draft { as_schedule }
-import ./model { keeps_rules, random_plan }
+import ./model { keeps_rules }
 import ./plan { Plan, approve }
+import ./random_forests { random_plan }
 import ./roadwork { road_jobs }
 
 fn Plan.road_cost(self) -> Int { road_jobs(self).sum(job => job.cost) }
