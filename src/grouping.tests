@@ -1,9 +1,9 @@
 import random
 import ./draft { as_schedule }
+import ./measures { road_cost }
 import ./model { way_out }
 import ./plan { approve, only_sold }
 import ./random_forests { any_forest, random_cuts }
-import ./roadwork { road_jobs }
 
 // What the search charges for the whole draft, which a loss is a change in. These forests have so
 // few roads that each is charged by itself.
@@ -24,7 +24,7 @@ fn whole_charge(draft: Draft) -> F64 {
   total
 }
 
-test "the running costs of roads match costs that are worked out afresh" (seed: u32) {
+test "the search's running charges and bill match those that are worked out afresh" (seed: u32) {
   var rng = random.new(seed)
   forest = any_forest(edit rng, 8)
   var draft = Draft.new(only_sold(forest) catch _ { return })
@@ -50,7 +50,6 @@ test "the running costs of roads match costs that are worked out afresh" (seed: 
     if draft.try_move(move) is not none { continue }
     aim.record(move)
     expect (whole_charge(draft) - expected).abs() < 0.000_001
-    expect aim.rank(draft)
-      == [0, road_jobs(approve(forest, as_schedule(draft.cuts))).sum(job => job.cost)]
+    expect aim.rank(draft) == [0, road_cost(approve(forest, as_schedule(draft.cuts)))]
   }
 }

@@ -1,6 +1,7 @@
 import ./draft { as_schedule }
 import ./forest { Cuts }
-import ./model { flow_of, keeps_rules }
+import ./measures { misses }
+import ./model { keeps_rules }
 import ./plan { approve }
 import ./random_forests { random_plan }
 import ./samples { row_of }
@@ -11,12 +12,7 @@ test "from any plan, leveling keeps the rules, and never leaves the flow worse" 
   forest = before.forest
   after = as_schedule(level_flow(Draft.new(before), 3, edit rng).cuts)
   expect keeps_rules(forest, after)
-
-  goal = forest.council.timber_goal else 1_000_000
-  misses = [before.cuts, after].map(
-    cuts => flow_of(forest, cuts).map(timber => (timber - goal).abs()).sorted().reversed()
-  )
-  expect misses[1] <= misses[0]
+  expect misses(forest, after) <= misses(forest, before.cuts)
 }
 
 test "lifting a lean decade by a little doesn't bring a rich one down to it" {

@@ -1,12 +1,12 @@
 // Which proposed roads a plan builds.
 import random
 import ./forest { Cuts, Forest, Stand }
+import ./measures { built_by, road_cost }
 import ./model { flow_of, keeps_rules, way_out }
 import ./plan { Plan }
 import ./planner { make_plan }
 import ./random_forests { random_forest }
 import ./roads { Network, Road, RoadId }
-import ./roadwork { road_jobs }
 import ./samples { existing_road, fir_forest, proposed_road, row_of, stand_aged }
 import ./units { Area, Cost, Decade, DecadeCount, TimberGoal }
 
@@ -37,12 +37,6 @@ fn forest_of(
 
   Forest { council, stands, borders: [], network: Network { roads } }
 }
-
-fn built_by(plan: Plan) -> List<RoadId> {
-  road_jobs(plan).filter(job => job.builds_road).map(job => job.road).sorted()
-}
-
-fn bill_of(plan: Plan) -> Int { road_jobs(plan).sum(job => job.cost) }
 
 fn meets_goal(forest: Forest, cuts: [Cuts]) -> Bool {
   goal = forest.council.timber_goal else return false
@@ -112,21 +106,21 @@ test "a road that the goal needs is built, however dear" {
   forest.council.min_harvest_age = 110
   forest.stands[0].age = 110
   plan = with_defaults(forest)
-  expect plan.cuts == [[0], [1]] and built_by(plan) == [1] and bill_of(plan) == 5_016_000
+  expect plan.cuts == [[0], [1]] and built_by(plan) == [1] and road_cost(plan) == 5_016_000
 }
 
 test "a road that makes the whole bill smaller is built" {
   set_time_limit(120s)
   roads = [existing(none, 90_000), proposed(none, 20_000, 1_000)]
   plan = with_defaults(forest_of(1, 1_000, roads, [1_000, 1_000], [0, 1]))
-  expect plan.cuts == [[], [0]] and built_by(plan) == [1] and bill_of(plan) == 21_000
+  expect plan.cuts == [[], [0]] and built_by(plan) == [1] and road_cost(plan) == 21_000
 }
 
 test "with no goal, a road that gives a higher flow is built, however dear" {
   set_time_limit(120s)
   roads = [existing(none, 4_000), proposed(0, 5_000_000, 8_000)]
   plan = with_defaults(forest_of(1, none, roads, [1_000, 1_000], [0, 1]))
-  expect plan.cuts == [[0], [0]] and built_by(plan) == [1] and bill_of(plan) == 5_012_000
+  expect plan.cuts == [[0], [0]] and built_by(plan) == [1] and road_cost(plan) == 5_012_000
 }
 
 test "a bridge that a sold stand needs is used, and saves building a spur" {
@@ -134,7 +128,7 @@ test "a bridge that a sold stand needs is used, and saves building a spur" {
   var forest = forest_of(4, 2_000, roads, [1_000; 16], List.filled_by(16, id => RoadId(1 + id % 2)))
   forest.stands[0].is_sold = true
   plan = make_plan(forest, rounds: 500, seed: each(1..=3))
-  expect meets_goal(forest, plan.cuts) and built_by(plan) == [1] and bill_of(plan) == 5_048_000
+  expect meets_goal(forest, plan.cuts) and built_by(plan) == [1] and road_cost(plan) == 5_048_000
 }
 
 test "a bridge that's never built doesn't scatter the work on the other roads" {
@@ -151,7 +145,7 @@ test "a bridge that's never built doesn't scatter the work on the other roads" {
   forest.council.timber_tolerance_percent = 0
 
   plan = with_defaults(forest)
-  expect meets_goal(forest, plan.cuts) and plan.cuts[30] == [] and bill_of(plan) == 5_000
+  expect meets_goal(forest, plan.cuts) and plan.cuts[30] == [] and road_cost(plan) == 5_000
 }
 
 // If a rival schedule meets the goal for less, it needs every road that the plan
@@ -170,7 +164,7 @@ fn expect_no_needless_road(plan: Plan, rival: [Cuts]) {
   bill =
     jobs.keys().sum(job => roads[job.0].open_cost) + used.keys().sum(id => roads[id].build_cost)
   needless = built_by(plan).filter(id => not used.has(id))
-  expect needless == [] or bill >= bill_of(plan)
+  expect needless == [] or bill >= road_cost(plan)
 }
 
 // Every schedule of two decades that meets the goal and keeps the rules.
@@ -218,7 +212,7 @@ test "in a tiny forest, no schedule meets the goal for less without a road that'
   expect_every_schedule_matched(tiny_forest(edit rng))
 }
 
-test "nor does one around a sold cut" {
+test "around a sold cut, no schedule meets the goal for less without a road that's built" {
   var rng = random.new(each(0..40))
   var forest = tiny_forest(edit rng)
 

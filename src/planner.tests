@@ -1,11 +1,12 @@
 import ./forest { Stand }
 import ./growth { GrowthPoint, GrowthTable }
-import ./model { flow_of, just_sold, keeps_rules, timber_left, uncut }
+import ./measures { expect_timber_kept, misses, road_cost }
+import ./model { just_sold, keeps_rules, timber_left, uncut }
 import ./random_forests { any_forest, random_forest, sell_stands }
 import ./roads { Network, Road, RoadId }
 import ./roadwork { road_jobs }
 import ./samples { existing_road, proposed_road, row_of, square_of, stand_aged }
-import ./units { Area, Cost, Years }
+import ./units { Area, Cost, CutLimit, DecadeCount, Years }
 
 fn planned(forest: Forest) -> Plan { make_plan(forest, rounds: 40, seed: 1) }
 
@@ -125,7 +126,7 @@ test "a stand that can never be cut, and the road to it, make no difference to t
   expect make_plan(larger, rounds: 1, seed: seed).cuts == alone.cuts + [[], []]
 }
 
-test "nor does a stand that a limit keeps from being cut, even if nothing else is" (seed: u32) {
+test "a stand that a limit keeps even from a lone cut makes no difference to the plan" (seed: u32) {
   var rng = random.new(seed)
   var forest = random_forest(edit rng, 8)
   decades = forest.council.decades
@@ -146,8 +147,6 @@ test "nor does a stand that a limit keeps from being cut, even if nothing else i
 
   expect make_plan(out_of_reach, rounds: 1, seed: seed).cuts == plan.cuts
 }
-
-fn Plan.road_cost(self) -> Int { road_jobs(self).sum(job => job.cost) }
 
 // In a few dozen rounds, the grouping often ends in a local best, with two roads sharing decades.
 fn well_grouped(forest: Forest, seed: Int) -> Plan { make_plan(forest, rounds: 400, seed: seed) }
@@ -198,7 +197,7 @@ test "roads that the timber doesn't need, however dear, don't scatter the work o
   var forest = Forest { ..row_of([]), stands, network: Network { roads } }
   forest.council.timber_goal = 4_000
   plan = make_plan(forest, rounds: 1_000, seed: seed)
-  expect plan.flow() == [4_000; 4] and plan.road_cost() == 40
+  expect plan.flow() == [4_000; 4] and road_cost(plan) == 40
 }
 
 test "the stands on one road are cut together in each rotation" {
@@ -230,7 +229,7 @@ test "no road is built if later cuts can meet the goal without it" {
   }
 
   plan = well_grouped(forest, each(1..=3))
-  expect plan.flow() == [1_000; 12] and plan.road_cost() == 120
+  expect plan.flow() == [1_000; 12] and road_cost(plan) == 120
 }
 
 test "no road is built if the goal can be met without it" {
@@ -240,7 +239,7 @@ test "no road is built if the goal can be met without it" {
   for id in 4..12 { forest.stands[id].road = 1 }
 
   plan = planned(forest)
-  expect plan.flow() == [1_000; 4] and plan.road_cost() == 40
+  expect plan.flow() == [1_000; 4] and road_cost(plan) == 40
 }
 
 test "grouping never raises the cost of roads, or moves timber past the tolerance" (seed: u32) {
@@ -250,14 +249,8 @@ test "grouping never raises the cost of roads, or moves timber past the toleranc
   rng = random.new(seed)
   steady = approved(forest, steadied(start, 2, edit rng).cuts)
   plan = make_plan(forest, rounds: 2, seed: seed)
-  expect plan.road_cost() <= steady.road_cost()
-
-  percent = forest.council.timber_tolerance_percent
-  for decade, before in steady.flow() {
-    goal = forest.council.timber_goal else before
-    target = if (before - goal).abs() * 100 <= goal * percent { goal } else { before }
-    expect (plan.timber(decade) - target).abs() * 100 <= target * percent
-  }
+  expect road_cost(plan) <= road_cost(steady)
+  expect_timber_kept(steady, plan)
 }
 
 // The most that the leanest decade can have, found by trying every way to finish the schedule.
@@ -280,10 +273,8 @@ fn best_leanest_decade(forest: Forest, cuts: [Cuts]) -> Int {
   best
 }
 
-test "in a tiny forest, no schedule does better for the leanest decade" {
-  var rng = random.new(each(0..30))
-  var forest = random_forest(edit rng, 6)
-  forest.council.decades = 2
+// Asks for the highest steady flow, with no timber given up to save a road.
+fn expect_best_leanest_decade(take forest: Forest) {
   forest.council.timber_goal = none
   forest.council.timber_tolerance_percent = 0
 
@@ -292,34 +283,35 @@ test "in a tiny forest, no schedule does better for the leanest decade" {
   expect leanest == best_leanest_decade(forest, [])
 }
 
-test "nor does one with later cuts, and timber to be left" {
-  var rng = random.new(each(0..20))
+// Four stands that regrow to harvest age in one decade, with no old forest required.
+fn quick_forest(decades: DecadeCount, max_cuts: CutLimit, edit rng: random.Rng) -> Forest {
   var forest = random_forest(edit rng, 4)
-  forest.council.decades = 4
-  forest.council.max_cuts_per_stand = 2
+  forest.council.decades = decades
+  forest.council.max_cuts_per_stand = max_cuts
   forest.council.min_harvest_age = 10
   forest.council.min_old_forest_area = 0
-  forest.council.min_timber_left = timber_left(forest, uncut(forest), 3) / 4
-  forest.council.timber_goal = none
-  forest.council.timber_tolerance_percent = 0
-
-  leanest = make_plan(forest, rounds: 300, seed: 1).flow().sorted()[0] catch _ { -1 }
-  expect leanest == best_leanest_decade(forest, [])
+  forest
 }
 
-test "nor does one around sold cuts" {
-  var rng = random.new(each(0..20))
-  var forest = random_forest(edit rng, 4)
-  forest.council.decades = 3
-  forest.council.max_cuts_per_stand = each(1, 2)
-  forest.council.min_harvest_age = 10
-  forest.council.min_old_forest_area = 0
-  forest.council.timber_goal = none
-  forest.council.timber_tolerance_percent = 0
-  sell_stands(edit forest, edit rng)
+test "in a tiny forest, no schedule does better for the leanest decade" {
+  var rng = random.new(each(0..30))
+  var forest = random_forest(edit rng, 6)
+  forest.council.decades = 2
+  expect_best_leanest_decade(forest)
+}
 
-  leanest = make_plan(forest, rounds: 300, seed: 1).flow().sorted()[0] catch _ { -1 }
-  expect leanest == best_leanest_decade(forest, [])
+test "with later cuts and timber to be left, no schedule does better for the leanest decade" {
+  var rng = random.new(each(0..20))
+  var forest = quick_forest(decades: 4, max_cuts: 2, edit rng)
+  forest.council.min_timber_left = timber_left(forest, uncut(forest), 3) / 4
+  expect_best_leanest_decade(forest)
+}
+
+test "around sold cuts, no schedule does better for the leanest decade" {
+  var rng = random.new(each(0..20))
+  var forest = quick_forest(decades: 3, max_cuts: each(1, 2), edit rng)
+  sell_stands(edit forest, edit rng)
+  expect_best_leanest_decade(forest)
 }
 
 test "a first decade that's sold far past the goal doesn't keep the others from it" {
@@ -328,12 +320,6 @@ test "a first decade that's sold far past the goal doesn't keep the others from 
   forest.council.timber_goal = 2_000
   for id in 0..10 { forest.stands[id].is_sold = true }
   expect planned(forest).flow() == [10_000, 2_000, 2_000, 2_000]
-}
-
-// How far each decade is from the goal, or from plenty if there's none, with the furthest first.
-fn misses(forest: Forest, cuts: [Cuts]) -> List<Int> {
-  goal = forest.council.timber_goal else 1_000_000
-  flow_of(forest, cuts).map(timber => (timber - goal).abs()).sorted().reversed()
 }
 
 // Each schedule that comes of moving one stand, or of swapping two.

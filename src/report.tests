@@ -78,7 +78,7 @@ test "a stand that the rest of the plan leaves no room for says why" {
   expect reasons(approve(forest, [[0], [], [0]])) == ["needed as old forest"]
 }
 
-test "one limit may be in the way at first, and the other later" {
+test "a stand's reason names two limits if one is in the way at first, and the other later" {
   var forest = row_of([90, 200, 90, 130])
   forest.council.min_old_forest_area = 10
   expect reasons(approve(forest, [[2], [], [2], []]))[0]

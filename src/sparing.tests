@@ -1,10 +1,8 @@
 import ./draft { as_schedule }
+import ./measures { built_by, expect_timber_kept, road_cost }
 import ./model { keeps_rules }
-import ./plan { Plan, approve }
+import ./plan { approve }
 import ./random_forests { random_plan }
-import ./roadwork { road_jobs }
-
-fn Plan.road_cost(self) -> Int { road_jobs(self).sum(job => job.cost) }
 
 test "from any plan, sparing roads keeps the rules and the timber, and never costs more" (
   seed: u32,
@@ -17,17 +15,9 @@ test "from any plan, sparing roads keeps the rules and the timber, and never cos
   expect keeps_rules(forest, as_schedule(spared.cuts))
 
   after = approve(forest, as_schedule(spared.cuts))
-  expect after.road_cost() <= before.road_cost()
+  expect road_cost(after) <= road_cost(before)
+  expect_timber_kept(before, after)
 
   bill = Bill.new(spared)
-  expect bill.total() == after.road_cost()
-  expect bill.built == road_jobs(after).filter(job => job.builds_road).map(job => job.road).sorted()
-
-  percent = forest.council.timber_tolerance_percent
-  for decade in 0..forest.council.decades {
-    had = before.timber(decade)
-    goal = forest.council.timber_goal else had
-    target = if (had - goal).abs() * 100 <= goal * percent { goal } else { had }
-    expect (after.timber(decade) - target).abs() * 100 <= target * percent
-  }
+  expect bill.total() == road_cost(after) and bill.built == built_by(after)
 }
