@@ -1,51 +1,34 @@
 // The council's own cases of later cuts and of the timber left, run through the real main.
-import server/scenarios { CommandResult, run_command }
-import ./main
-
-data Case {
-  settings: Text,  // Those that differ from one case to the next.
-  stands: Text,
-  neighbors: Text = "",
+import server/scenarios
+import ./command {
+  Folder, Settings, decade_headings, harvest_headings, no_plan, printed, road_headings,
+  standing_headings,
 }
 
-// Runs the command with these options, and checks all that it does.
-fn Case.expect_result(self, options: Str, expected: CommandResult) {
-  scenarios.run(
-    main.main,
-    autostart: false,
-    files: [
-      ("f/council.json", "\{{@settings}, {shared_settings}}"),
-      ("f/stands.csv", "stand,area,age,growth_table,road,protected\n{@stands}"),
-      ("f/neighbors.csv", "stand,neighbor\n{@neighbors}"),
-      ("f/growth.csv", "growth_table,age,volume\nfir,20,100\nfir,40,300\nfir,100,600\n"),
-      ("f/roads.csv", roads),
-    ],
-    () => { expect run_command("f --rounds 300 {options}") == expected },
-  )
+const usual = Folder {
+  council: Settings { decades: 7, min_harvest_age: 20, timber_tolerance_percent: 0 },
+  growth: """
+    growth_table,age,volume
+    fir,20,100
+    fir,40,300
+    fir,100,600
+    """,
+  roads: """
+    road,joins,status,build_cost,open_cost,crosses
+    River,,existing,0,100,
+    Spur,River,proposed,5000,50,
+    """,
 }
 
-fn Case.expect_table(self, name: Str, lines: [Str]) {
-  @expect_result("--csv {name}", CommandResult { stdout: lines.join("\n") + "\n" })
-}
-
-const shared_settings =
-  `"max_opening_area": 40, "regrowth_years": 10, "timber_tolerance_percent": 0`
-
-const no_old_forest = `"old_forest_age": 150, "min_old_forest_area": 0, "min_harvest_age": 20`
-
-const roads = """
-  road,joins,status,build_cost,open_cost,crosses
-  River,,existing,0,100,
-  Spur,River,proposed,5000,50,
+const three_stands = """
+  stand,area,age,growth_table,road,protected
+  A,10,30,fir,River,no
+  B,12,10,fir,River,no
+  C,15,0,fir,River,no
   """
 
-const decade_headings =
-  "decade,timber,goal,open_ground,largest_opening,old_forest,road_cost,timber_left"
-
-const three_stands = "A,10,30,fir,River,no\nB,12,10,fir,River,no\nC,15,0,fir,River,no\n"
-
 const two_rotations: List<Text> = [
-  "decade,road,stand,area,age,timber",
+  harvest_headings,
   "1,River,A,10.00,30,2000",
   "2,River,B,12.00,20,1200",
   "3,River,C,15.00,20,1500",
@@ -55,32 +38,36 @@ const two_rotations: List<Text> = [
 ]
 
 test "each cut has its own row, with the age at that cut" with scenarios {
-  case = Case {
-    settings: no_old_forest + `, "decades": 7, "max_cuts_per_stand": 3, "timber_goal": 1500`,
-    stands: three_stands,
-  }
+  var folder = usual
+  folder.council.max_cuts_per_stand = 3
+  folder.council.timber_goal = 1_500
+  folder.stands = three_stands
 
-  case.expect_table("harvests", two_rotations + ["7,River,A,10.00,20,1000"])
+  expect folder.run("--rounds 300 --csv harvests")
+    == printed(two_rotations + ["7,River,A,10.00,20,1000"])
 }
 
 test "the last cut is given up for the timber left" with scenarios {
-  case = Case {
-    settings: no_old_forest
-      + `, "decades": 7, "max_cuts_per_stand": 3, "min_timber_left": 2500, "timber_goal": 2000`,
-    stands: three_stands,
-  }
+  var folder = usual
+  folder.council.max_cuts_per_stand = 3
+  folder.council.min_timber_left = 2_500
+  folder.council.timber_goal = 2_000
+  folder.stands = three_stands
 
-  case.expect_table("harvests", two_rotations)
+  expect folder.run("--rounds 300 --csv harvests") == printed(two_rotations)
 }
 
 test "a road that's built for the first cut is only opened for the next" with scenarios {
-  case = Case {
-    settings: no_old_forest + `, "decades": 7, "max_cuts_per_stand": 2, "timber_goal": 2000`,
-    stands: "A,10,30,fir,Spur,no\n",
-  }
+  var folder = usual
+  folder.council.max_cuts_per_stand = 2
+  folder.council.timber_goal = 2_000
+  folder.stands = """
+    stand,area,age,growth_table,road,protected
+    A,10,30,fir,Spur,no
+    """
 
-  case.expect_table("roads", [
-    "decade,road,work,cost,stands,timber",
+  expect folder.run("--rounds 300 --csv roads") == printed([
+    road_headings,
     "1,River,open,100,1,2000",
     "1,Spur,build,5050,1,2000",
     "5,River,open,100,1,2000",
@@ -89,13 +76,20 @@ test "a road that's built for the first cut is only opened for the next" with sc
 }
 
 test "neighbors take turns in every rotation" with scenarios {
-  case = Case {
-    settings: no_old_forest + `, "decades": 7, "max_cuts_per_stand": 2, "timber_goal": 5000`,
-    stands: "A,25,30,fir,River,no\nB,20,10,fir,River,no\n",
-    neighbors: "A,B\n",
-  }
+  var folder = usual
+  folder.council.max_cuts_per_stand = 2
+  folder.council.timber_goal = 5_000
+  folder.stands = """
+    stand,area,age,growth_table,road,protected
+    A,25,30,fir,River,no
+    B,20,10,fir,River,no
+    """
+  folder.neighbors = """
+    stand,neighbor
+    A,B
+    """
 
-  case.expect_table("decades", [
+  expect folder.run("--rounds 300 --csv decades") == printed([
     decade_headings,
     "1,5000,met,25.00,25.00,0.00,100,2000",
     "2,0,short by 5000,25.00,25.00,0.00,0,5250",
@@ -108,13 +102,20 @@ test "neighbors take turns in every rotation" with scenarios {
 }
 
 test "a stand that has grown old again waits for another to take its place" with scenarios {
-  case = Case {
-    settings: `"old_forest_age": 20, "min_old_forest_area": 10, "min_harvest_age": 40, `
-      + `"decades": 9, "max_cuts_per_stand": 2, "timber_goal": 4000`,
-    stands: "A,10,60,fir,River,no\nB,14,30,fir,River,no\n",
-  }
+  var folder = usual
+  folder.council.old_forest_age = 20
+  folder.council.min_old_forest_area = 10
+  folder.council.min_harvest_age = 40
+  folder.council.decades = 9
+  folder.council.max_cuts_per_stand = 2
+  folder.council.timber_goal = 4_000
+  folder.stands = """
+    stand,area,age,growth_table,road,protected
+    A,10,60,fir,River,no
+    B,14,30,fir,River,no
+    """
 
-  case.expect_table("decades", [
+  expect folder.run("--rounds 300 --csv decades") == printed([
     decade_headings,
     "1,4000,met,10.00,10.00,14.00,100,4200",
     "2,0,short by 4000,10.00,10.00,14.00,0,5400",
@@ -129,12 +130,17 @@ test "a stand that has grown old again waits for another to take its place" with
 }
 
 test "young, protected and roadless stands count as timber left" with scenarios {
-  case = Case {
-    settings: no_old_forest + `, "decades": 4, "timber_goal": 2000`,
-    stands: "A,10,30,fir,River,no\nGrove,5.55,45,fir,River,yes\nFar,3,5,fir,,no\n",
-  }
+  var folder = usual
+  folder.council.decades = 4
+  folder.council.timber_goal = 2_000
+  folder.stands = """
+    stand,area,age,growth_table,road,protected
+    A,10,30,fir,River,no
+    Grove,5.55,45,fir,River,yes
+    Far,3,5,fir,,no
+    """
 
-  case.expect_table("decades", [
+  expect folder.run("--rounds 300 --csv decades") == printed([
     decade_headings,
     "1,2000,met,13.00,10.00,0.00,100,2306",
     "2,0,short by 2000,10.00,10.00,0.00,0,3309",
@@ -144,16 +150,26 @@ test "young, protected and roadless stands count as timber left" with scenarios 
 }
 
 test "each limit is the reason for leaving one stand" with scenarios {
-  case = Case {
-    settings: `"old_forest_age": 150, "min_old_forest_area": 30, "min_harvest_age": 20, `
-      + `"decades": 1, "max_cuts_per_stand": 2, "min_timber_left": 41100`,
-    stands: "A,10,100,fir,River,no\nB,20,100,fir,River,no\nC,30,200,fir,River,no\n"
-      + "D,16,100,fir,River,no\nBurn,30,0,fir,River,yes\n",
-    neighbors: "D,Burn\n",
-  }
+  var folder = usual
+  folder.council.min_old_forest_area = 30
+  folder.council.decades = 1
+  folder.council.max_cuts_per_stand = 2
+  folder.council.min_timber_left = 41_100
+  folder.stands = """
+    stand,area,age,growth_table,road,protected
+    A,10,100,fir,River,no
+    B,20,100,fir,River,no
+    C,30,200,fir,River,no
+    D,16,100,fir,River,no
+    Burn,30,0,fir,River,yes
+    """
+  folder.neighbors = """
+    stand,neighbor
+    D,Burn
+    """
 
-  case.expect_table("standing", [
-    "stand,area,reason",
+  expect folder.run("--rounds 300 --csv standing") == printed([
+    standing_headings,
     "B,20.00,needed for the timber left",
     "C,30.00,needed as old forest",
     "D,16.00,would make too large an opening",
@@ -162,14 +178,15 @@ test "each limit is the reason for leaving one stand" with scenarios {
 }
 
 test "a forest that would leave too little even if it's uncut gets no plan" with scenarios {
-  case = Case {
-    settings: no_old_forest + `, "decades": 2, "max_cuts_per_stand": 2, "min_timber_left": 3501`,
-    stands: "A,10,30,fir,River,no\n",
-  }
+  var folder = usual
+  folder.council.decades = 2
+  folder.council.max_cuts_per_stand = 2
+  folder.council.min_timber_left = 3_501
+  folder.stands = """
+    stand,area,age,growth_table,road,protected
+    A,10,30,fir,River,no
+    """
 
-  case.expect_result("", CommandResult {
-    exit_code: 1,
-    stderr: "harvest: no plan: even if nothing is cut, the timber left is 3500, "
-      + "and 3501 is required\n",
-  })
+  expect folder.run("--rounds 300")
+    == no_plan("no plan: even if nothing is cut, the timber left is 3500, and 3501 is required")
 }

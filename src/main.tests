@@ -1,125 +1,138 @@
-// These tests run the real main on a simulated machine.
+// The command as a whole: its plans, refusals and exit codes.
 import csv
 import random
-import server/scenarios { CommandResult, read_file, run_command, start_command, write_file }
+import server/scenarios { run_command, start_command }
 import ./audit { Rows, expected_refusal, expected_tables }
+import ./command {
+  Folder, Settings, bad_input, decade_headings, harvest_headings, no_plan, printed, with_files,
+}
 import ./files { awkward_forest, files_for }
 import ./forest { Cuts, Forest }
 import ./model { has_bare_cut, keeps_rules }
 import ./units { Decade }
 
-const council = `{"decades": 3, "max_opening_area": 15, "regrowth_years": 10, `
-  + `"old_forest_age": 150, "min_old_forest_area": 8, "min_harvest_age": 60}`
-
-const stands = """
-  stand,area,age,growth_table,road,protected
-  A,10,80,fir,main,no
-  B,10,45,fir,main,no
-  C,8,300,fir,,yes
-  """
-
-fn with_forest(scene: fn()) {
-  scenarios.run(
-    main,
-    autostart: false,
-    files: [
-      ("f/council.json", council),
-      ("f/stands.csv", stands),
-      ("f/neighbors.csv", "stand,neighbor\nA,B\nB,C\n"),
-      ("f/growth.csv", "growth_table,age,volume\nfir,100,100\n"),
-      ("f/roads.csv", "road,joins,status,build_cost,open_cost,crosses\nmain,,proposed,50,5,A\n"),
-    ],
-    scene,
-  )
-}
-
-fn edit_file(path: Str, from: Str, to: Str) {
-  write_file(path, (read_file(path) else panic("it's one of the forest's files")).replace(from, to))
+// A and B touch, and are too large to be open together. C is the only old forest.
+const three_stands = Folder {
+  council: Settings {
+    decades: 3,
+    max_opening_area: 15,
+    min_old_forest_area: 8,
+    min_harvest_age: 60,
+  },
+  stands: """
+    stand,area,age,growth_table,road,protected
+    A,10,80,fir,main,no
+    B,10,45,fir,main,no
+    C,8,300,fir,,yes
+    """,
+  neighbors: """
+    stand,neighbor
+    A,B
+    B,C
+    """,
+  growth: """
+    growth_table,age,volume
+    fir,100,100
+    """,
+  roads: """
+    road,joins,status,build_cost,open_cost,crosses
+    main,,proposed,50,5,A
+    """,
 }
 
 test "two neighbors are cut far enough apart, and the protected stand isn't" with scenarios {
-  with_forest(() => {
-    expect run_command("f --rounds 3 --csv harvests") == CommandResult {
-      stdout: "decade,road,stand,area,age,timber\n1,main,A,10.00,80,800\n3,main,B,10.00,65,650\n",
-    }
-
-    expect run_command("f --rounds 3 --csv decades").stdout.lines() == [
-      "decade,timber,goal,open_ground,largest_opening,old_forest,road_cost,timber_left",
-      "1,800,none,10.00,10.00,8.00,55,1350",
-      "2,0,none,10.00,10.00,8.00,0,1550",
-      "3,650,none,10.00,10.00,8.00,5,1000",
-    ]
-    expect run_command("f --rounds 3").stdout.ends_with("\nC      8.00  protected\n")
-  })
+  expect three_stands.run("--rounds 3 --csv harvests")
+    == printed([harvest_headings, "1,main,A,10.00,80,800", "3,main,B,10.00,65,650"])
+  expect three_stands.run("--rounds 3 --csv decades") == printed([
+    decade_headings,
+    "1,800,none,10.00,10.00,8.00,55,1350",
+    "2,0,none,10.00,10.00,8.00,0,1550",
+    "3,650,none,10.00,10.00,8.00,5,1000",
+  ])
+  expect three_stands.run("--rounds 3").stdout.ends_with("\nC      8.00  protected\n")
 }
 
 test "nothing is cut if the only road would cross a protected stand" with scenarios {
-  with_forest(() => {
-    edit_file("f/roads.csv", ",A", ",A;C")
-    expect run_command("f").stdout.contains("Harvests\nnone\n\nRoad work\nnone\n")
-  })
+  var folder = three_stands
+  folder.roads = """
+    road,joins,status,build_cost,open_cost,crosses
+    main,,proposed,50,5,A;C
+    """
+  expect folder.run().stdout.contains("Harvests\nnone\n\nRoad work\nnone\n")
 }
 
 test "a crossing under a second heading doesn't let a road through" with scenarios {
-  with_forest(() => {
-    edit_file("f/roads.csv", "crosses", "crosses,crosses2")
-    edit_file("f/roads.csv", ",A", ",A,C")
-    expect run_command("f --rounds 3 --csv roads") == CommandResult {
-      exit_code: 2,
-      stderr: "harvest: roads.csv: line 2: \"crosses2\" names stand \"C\", but only \"crosses\" "
-        + "is read. Move the stand, or rename the column\n",
-    }
-  })
+  var folder = three_stands
+  folder.roads = """
+    road,joins,status,build_cost,open_cost,crosses,crosses2
+    main,,proposed,50,5,A,C
+    """
+  expect folder.run("--rounds 3 --csv roads") == bad_input(
+    `roads.csv: line 2: "crosses2" names stand "C", but only "crosses" is read. `
+      + "Move the stand, or rename the column"
+  )
 }
 
 test "ditto marks in a column of notes don't hide a neighbor" with scenarios {
-  with_forest(() => {
-    write_file("f/neighbors.csv", "stand,neighbor,notes\nB,C,\"\nA,B,\"\n")
-    expect run_command("f --rounds 3 --csv harvests") == CommandResult {
-      exit_code: 2,
-      stderr: "harvest: neighbors.csv: line 2: "
-        + "a quotation mark seems to have put the next row inside a cell\n",
-    }
-  })
+  var folder = three_stands
+  folder.neighbors = """
+    stand,neighbor,notes
+    B,C,"
+    A,B,"
+
+    """
+  expect folder.run("--rounds 3 --csv harvests") == bad_input(
+    "neighbors.csv: line 2: a quotation mark seems to have put the next row inside a cell"
+  )
 }
 
-fn no_plan(reason: Str) -> CommandResult {
-  stderr = "harvest: no plan can keep the limits: even if nothing is cut, {reason}\n"
-  CommandResult { exit_code: 1, stderr }
+test "a forest that already has too little old forest gets no plan" with scenarios {
+  var folder = three_stands
+  folder.stands = """
+    stand,area,age,growth_table,road,protected
+    A,10,80,fir,main,no
+    B,10,45,fir,main,no
+    C,7.99,300,fir,,yes
+    """
+  expect folder.run() == no_plan(
+    "no plan can keep the limits: even if nothing is cut, "
+      + "decade 1 has 7.99 of old forest, and 8.00 is required"
+  )
 }
 
-test "a forest that already breaks a limit gets no plan" with scenarios {
-  with_forest(() => {
-    edit_file("f/stands.csv", "8,300", "7.99,300")
-    expect run_command("f") == no_plan("decade 1 has 7.99 of old forest, and 8.00 is required")
-
-    write_file("f/stands.csv", stands.replace("80", "0").replace("45", "9"))
-    expect run_command("f")
-      == no_plan("decade 1 has an opening of 20.00 (A, B), and the limit is 15.00")
-  })
+test "a forest that already has too large an opening gets no plan" with scenarios {
+  var folder = three_stands
+  folder.stands = """
+    stand,area,age,growth_table,road,protected
+    A,10,0,fir,main,no
+    B,10,9,fir,main,no
+    C,8,300,fir,,yes
+    """
+  expect folder.run() == no_plan(
+    "no plan can keep the limits: even if nothing is cut, "
+      + "decade 1 has an opening of 20.00 (A, B), and the limit is 15.00"
+  )
 }
 
 test "input that can't be read or understood exits with 2" with scenarios {
-  with_forest(() => {
-    expect run_command("x") == CommandResult {
-      exit_code: 2,
-      stderr: "harvest: \"x/council.json\": no such file or folder\n",
-    }
-
+  with_files(three_stands.files(), () => {
+    expect run_command("x") == bad_input(`"x/council.json": no such file or folder`)
     for arguments in ["", "f --rounds 0", "f --csv trees"] {
       expect run_command(arguments).exit_code == 2
     }
-
-    edit_file("f/neighbors.csv", "B,C", "B,D")
-    expect run_command("f") == CommandResult {
-      exit_code: 2,
-      stderr: "harvest: neighbors.csv: line 3: there is no stand \"D\"\n",
-    }
   })
+
+  var folder = three_stands
+  folder.neighbors = """
+    stand,neighbor
+    A,B
+    B,D
+    """
+  expect folder.run() == bad_input(`neighbors.csv: line 3: there is no stand "D"`)
 }
 
 test "a reader that goes away ends the tool with 141" with scenarios {
-  with_forest(() => {
+  with_files(three_stands.files(), () => {
     process = start_command("f --rounds 1")
     process.close_output()
     expect process.wait_for_exit(1m) == 141
@@ -136,14 +149,7 @@ fn printed_rows(section: Section) -> Rows {
 fn escaped(message: Str) -> Text { message.replace("\n", `\x0a`) }
 
 // Judges the command by the forest that was written to its files, and not by the one that it read.
-fn audit_command(forest: Forest, edit rng: random.Rng) {
-  sources = files_for(forest, edit rng)
-  write_file("f/council.json", sources.council)
-  write_file("f/stands.csv", sources.stands)
-  write_file("f/neighbors.csv", sources.neighbors)
-  write_file("f/growth.csv", sources.growth)
-  write_file("f/roads.csv", sources.roads)
-
+fn audit_command(forest: Forest, sources: Sources) {
   sheet = csv.rows(sources.stands, ',')
   column = sheet[0].find("stand") else panic("each stand has a name")
   listed: List<Text> = sheet[1..].map(row => "{row[column].trim()}")
@@ -174,5 +180,6 @@ test "from a random forest's files to the printed tables, all agrees with the mo
     with scenarios {
   var rng = random.new(seed)
   forest = awkward_forest(edit rng, 10)
-  with_forest(() => audit_command(forest, edit rng))
+  sources = files_for(forest, edit rng)
+  with_files(sources, () => audit_command(forest, sources))
 }
