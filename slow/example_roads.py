@@ -3,15 +3,12 @@
 
 It takes a few minutes of processor time. Usage: PROGRAM=tmp/harvest slow/example_roads.py
 """
-import concurrent.futures
-import csv
-import os
 import pathlib
-import shutil
-import subprocess
+import sys
 import tempfile
 
-EXAMPLE = pathlib.Path(__file__).parent.parent / "example"
+sys.path.insert(0, str(pathlib.Path(__file__).parent.parent / "test"))
+from forests import built_roads, change_row, example, on_seeds, outcome
 
 # The goal, Cedar Flat's build_cost, and the sets of roads that a plan may build.
 CASES = [
@@ -23,27 +20,13 @@ CASES = [
 ]
 
 
-def replace_in(path, old, new):
-    text = path.read_text()
-    assert text.count(old) == 1, path
-    path.write_text(text.replace(old, new))
-
-
-def printed(folder, seed, table):
-    command = [os.environ["PROGRAM"], folder, "--seed", str(seed), "--csv", table]
-    return list(csv.DictReader(subprocess.check_output(command, text=True).splitlines()))
-
-
 def check(goal, cedar_flat, allowed, seed):
     with tempfile.TemporaryDirectory() as temporary:
-        folder = shutil.copytree(EXAMPLE, pathlib.Path(temporary) / "forest")
-        replace_in(folder / "council.json", "30000", str(goal))
-        replace_in(folder / "roads.csv", "85000", str(cedar_flat))
-        met = [row["goal"] for row in printed(folder, seed, "decades")].count("met")
-        built = [row["road"] for row in printed(folder, seed, "roads") if row["work"] == "build"]
+        folder = example(f"{temporary}/forest", timber_goal=goal)
+        change_row(folder, "roads.csv", "Cedar Flat", build_cost=cedar_flat)
+        met, built = outcome(folder, seed=seed).decades_met, built_roads(folder, seed=seed)
     assert met == 10 and built in allowed, f"{goal=}, {cedar_flat=}, {seed=}: {met=}, {built=}"
 
 
-with concurrent.futures.ThreadPoolExecutor(os.cpu_count()) as pool:
-    for result in [pool.submit(check, *case, seed) for case in CASES for seed in range(1, 11)]:
-        result.result()
+for case in CASES:
+    on_seeds(range(1, 11), lambda seed: check(*case, seed))

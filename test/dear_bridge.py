@@ -17,4 +17,4 @@ for build_cost in [10_000_000, 1_000_000_000]:
             min_old_forest_area=required,
         )
         for plan in on_five_seeds(folder):
-            assert plan.meets_goal and plan.bill <= 11_000, f"{folder}: {plan}"
+            assert plan.decades_met == 10 and plan.bill <= 11_000, f"{folder}: {plan}"

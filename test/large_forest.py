@@ -4,12 +4,12 @@
 Usage: large_forest.py [SIDE [DECADES]], for a square of SIDE by SIDE stands.
 """
 import collections
-import csv
 import json
 import os
 import random
-import subprocess
 import sys
+
+from forests import table, write_csv
 
 SIDE = int(sys.argv[1]) if len(sys.argv) > 1 else 70
 DECADES = int(sys.argv[2]) if len(sys.argv) > 2 else 15
@@ -31,8 +31,10 @@ WITH_ROTATIONS = COUNCIL | {
     "min_timber_left": 8000 * SIDE * SIDE,
 }
 
-Stand = collections.namedtuple("Stand", "area age growth_table road protected sold")
-Road = collections.namedtuple("Road", "joins status build_cost open_cost crosses")
+STAND_COLUMNS = "area,age,growth_table,road,protected,sold"
+ROAD_COLUMNS = "joins,status,build_cost,open_cost,crosses"
+Stand = collections.namedtuple("Stand", STAND_COLUMNS)
+Road = collections.namedtuple("Road", ROAD_COLUMNS)
 
 
 def make_forest():
@@ -69,24 +71,14 @@ def with_sales(stands, roads, borders):
     return stands, roads, borders
 
 
-def write_csv(name, header, rows):
-    with open(f"forest/{name}.csv", "w", newline="") as file:
-        csv.writer(file).writerows([header, *rows])
-
-
 def write_forest(council, stands, roads, borders):
     os.makedirs("forest", exist_ok=True)
-    write_csv("stands", ["stand", *Stand._fields], [(name, *row) for name, row in stands.items()])
-    write_csv("roads", ["road", *Road._fields], [(name, *row) for name, row in roads.items()])
-    write_csv("neighbors", ["stand", "neighbor"], borders)
-    write_csv("growth", ["growth_table", "age", "volume"], [("fir", 150, 750)])
+    write_csv("forest/stands.csv", f"stand,{STAND_COLUMNS}", [(n, *s) for n, s in stands.items()])
+    write_csv("forest/roads.csv", f"road,{ROAD_COLUMNS}", [(n, *r) for n, r in roads.items()])
+    write_csv("forest/neighbors.csv", "stand,neighbor", borders)
+    write_csv("forest/growth.csv", "growth_table,age,volume", [("fir", 150, 750)])
     with open("forest/council.json", "w") as file:
         json.dump(council, file)
-
-
-def printed(table):
-    command = [os.environ["PROGRAM"], "forest", "--rounds", "1000", "--csv", table]
-    return list(csv.DictReader(subprocess.check_output(command, text=True).splitlines()))
 
 
 def opening_areas(stands, neighbors, open_stands):
@@ -112,7 +104,8 @@ def audit(council, stands, roads, borders):
         neighbors[one].add(other)
         neighbors[other].add(one)
 
-    harvests, decades = printed("harvests"), printed("decades")
+    harvests = table("forest", "harvests", rounds=1_000)
+    decades = table("forest", "decades", rounds=1_000)
     assert len(decades) == council["decades"]
     assert len({(row["stand"], row["decade"]) for row in harvests}) == len(harvests)
     cut_counts = collections.Counter(row["stand"] for row in harvests)

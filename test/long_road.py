@@ -20,8 +20,8 @@ def forest(sections):
 
 short_roads, long_road = forest(5), forest(500)
 for seed in sys.argv[1:] or [1]:
-    _, usual = timed_outcome(short_roads, seed)
-    plan, taken = timed_outcome(long_road, seed)
+    _, usual = timed_outcome(short_roads, seed=seed)
+    plan, taken = timed_outcome(long_road, seed=seed)
     assert taken <= 5 * usual, f"{seed=}: {taken:.1f} s, against {usual:.1f} s"
 
     # Within 5% of the best that five seeds gave when each move weighed every section.

@@ -25,7 +25,7 @@ def seconds_for(name, joins, costs):
         joined = joins(k)
         roads.append((f"R{k}", f"R{joined}" if joined >= 0 else "", *cost))
     folder = fir_forest(name, STANDS, roads, timber_goal=None, min_old_forest_area=0)
-    return timed_outcome(folder, 1, "--rounds", "1500")[1]
+    return timed_outcome(folder, seed=1, rounds=1_500)[1]
 
 
 for proposed in [0, 0.3]:
