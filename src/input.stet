@@ -7,15 +7,16 @@ import graph
 import json
 import ./forest { Council, Forest, Stand }
 import ./growth { GrowthPoint, GrowthTable }
+import ./lost_cells { ExtraCell, ExtraColumn, lost_crossing, lost_neighbor, lost_rows, lost_sale }
 import ./roads { Network, Road, RoadId, RoadStatus, StandId }
 import ./units { Cost, StandArea, TableStocking, Years }
 
-pub table Source | file_name: Str {
-  council        | "council.json"
-  stands         | "stands.csv"
-  neighbors      | "neighbors.csv"
-  growth         | "growth.csv"
-  roads          | "roads.csv"
+pub table Source | file_name: Str  | optional_columns: [Str] {
+  council        | "council.json"  | []
+  stands         | "stands.csv"    | ["sold"]
+  neighbors      | "neighbors.csv" | []
+  growth         | "growth.csv"    | []
+  roads          | "roads.csv"     | []
 }
 
 // The text of each file.
@@ -52,6 +53,10 @@ fn Place.error(self, message: Str) -> InputError {
   InputError { source: @source, message: "line {@line}: {message}" }
 }
 
+fn Place.refuse_any(self, complaint: Text?) {
+  if complaint is some(message) { fail @error(message) }
+}
+
 // The rows of the four CSV files, which still refer to each other by name.
 data Rows {
   stands: List<(Place, StandRow)>,
@@ -65,116 +70,43 @@ pub fn parse(sources: Sources) -> Forest {
     fail InputError { source: :council, message: "{e}" }
   }
 
-  stands = read_rows<StandRow>(:stands, sources.stands, optional_columns: ["sold"])
-  stand_names = Set.of(stands.map(entry => entry.1.stand))
-  neighbor = StandColumn { heading: "neighbor", stem: "neighbo", stand_names }
-  crosses = StandColumn { heading: "crosses", stem: "cross", stand_names }
-  link(council, Rows {
-    stands,
-    neighbors: read_rows<NeighborRow>(:neighbors, sources.neighbors, spills: neighbor),
-    growth: read_rows<GrowthRow>(:growth, sources.growth),
-    roads: read_rows<RoadRow>(:roads, sources.roads, spills: crosses),
-  })
-}
-
-// A column of stands that someone might carry on into other columns. Ignoring those would lose a
-// neighbor or a crossing.
-data StandColumn {
-  heading: Str,
-  stem: Str,  // What the headings of such columns have in common, however they're spelled.
-  stand_names: read Set<Text>,
-}
-
-fn StandColumn.refuse_spills(self, reader: csv.Reader, place: Place) {
-  own = reader.names.find(@heading) else panic("the file has all of its columns")
-  for at, heading in reader.names {
-    cell = reader.row[at]
-    if cell.is_blank() { continue }
-    if at > own and heading.is_blank() {
-      fail place.error("\"{cell}\" is in a column with no heading")
-    }
-
-    if at != own and heading.contains(@stem) and @stand_in(cell) is some(stand) {
-      fail place.error(
-        "\"{heading}\" names stand \"{stand}\", but only \"{@heading}\" is read. "
-          + "Move the stand, or rename the column"
-      )
-    }
-  }
-}
-
-// The first stand that a cell lists, with semicolons or commas between its names.
-fn StandColumn.stand_in(self, cell: Str) -> Text? {
-  for part in cell.split(';') {
-    if @stand_names.has(part.trim()) { return part.trim() }
-    for name in part.split(',') {
-      if @stand_names.has(name.trim()) { return name.trim() }
-    }
-  }
-
-  none
-}
-
-// The `sold` column may be left out, so a misspelling of its heading would pass for an extra
-// column, and lose its sales.
-fn refuse_lost_sales(headings: [Text], row: [Text], place: Place) {
-  for at, heading in headings {
-    name = column_name(heading)
-    if name == "sold" or not (name.is_blank() or name.contains("sold")) { continue }
-    if not means_yes(row[at]) { continue }
-    column = if name.is_blank() {
-      "in column {at + 1}, which has no heading,"
-    } else {
-      "under \"{heading.trim()}\""
-    }
-
-    fail place.error(
-      "\"{row[at].trim()}\" {column} may mark a sale, but only \"sold\" is read. "
-        + "Move the mark, or rename the column"
-    )
-  }
-}
-
-data Mark is csv.Csv { is_yes: Bool }
-
-// Reads the cell as the `sold` column would, so that the two can't differ over a word.
-fn means_yes(cell: Str) -> Bool {
-  var sheet = csv.Writer.for_programs(',')
-  sheet.write_header<Mark>()
-  sheet.write_cell(cell)
-  options = csv.RecordOptions { trim_cells: true }
-  csv.decode<Mark>(sheet.take_text(), ',', options).any(mark => mark.is_yes) catch _ { false }
-}
-
-// Two stray quotation marks, such as ditto marks, make one cell of all that's between them. That
-// cell starts with the rest of its own row, and ends with the start of a later one.
-fn refuse_swallowed_rows(row: [Text], place: Place) {
-  for at, cell in row {
-    (first_line, some(rest)) = cell.cut('\n') else continue
-    last_line = rest.cut_last('\n').1 else rest
-    if first_line.count(",") >= row.size - 1 - at and last_line.count(",") >= at {
-      fail place.error("a quotation mark seems to have put the next row inside a cell")
-    }
-  }
+  stands = read_rows<StandRow>(:stands, sources.stands, lost_sale)
+  names = Set.of(stands.map(entry => entry.1.stand))
+  neighbors =
+    read_rows<NeighborRow>(:neighbors, sources.neighbors, cell => lost_neighbor(cell, names))
+  growth = read_rows<GrowthRow>(:growth, sources.growth, _ => none)
+  roads = read_rows<RoadRow>(:roads, sources.roads, cell => lost_crossing(cell, names))
+  link(council, Rows { stands, neighbors, growth, roads })
 }
 
 fn column_name(heading: Str) -> Text { heading.trim().lower_ascii() }
 
+fn extra_columns(headings: [Text], own_columns: [Text]) -> List<ExtraColumn> {
+  var extra = List<ExtraColumn>()
+  for at, heading in headings {
+    name = column_name(heading)
+    if not own_columns.has(name) { extra.push(ExtraColumn { at, heading, name }) }
+  }
+
+  extra
+}
+
+// A filled cell that T has no field for is ignored only if the guard has no complaint about it.
 fn read_rows<T: csv.Csv + Owned>(
   source: Source,
   text: Str,
-  spills: StandColumn? = none,
-  optional_columns: [Str] = [],
+  guard: fn(ExtraCell) -> Text?,
 ) -> List<(Place, T)> {
-  options = csv.RecordOptions { allow_missing: optional_columns, trim_cells: true }
+  own_columns = csv.column_names<T>()
+  options = csv.RecordOptions { allow_missing: source.optional_columns, trim_cells: true }
   var rows = List<(Place, T)>()
   {
     var reader = csv.named_reader(text, ',')
-    refuse_swallowed_rows(reader.names, Place { source, line: 1 })
-    headings = copy reader.names
+    Place { source, line: 1 }.refuse_any(lost_rows(reader.names))
+    extra = extra_columns(reader.names, own_columns)
     reader.rename_columns(column_name)
-    for column in csv.column_names<T>() {
-      if not reader.names.has(column) and not optional_columns.has(column) {
+    for column in own_columns {
+      if not reader.names.has(column) and not source.optional_columns.has(column) {
         fail InputError { source, message: "there is no column \"{column}\"" }
       }
     }
@@ -183,9 +115,17 @@ fn read_rows<T: csv.Csv + Owned>(
       // A spreadsheet saves an empty row as a line of commas.
       if reader.row.all(cell => cell.is_blank()) { continue }
       place = Place { source, line: reader.line }
-      refuse_swallowed_rows(reader.row, place)
-      if spills is some(column) { column.refuse_spills(reader, place) }
-      if source is :stands { refuse_lost_sales(headings, reader.row, place) }
+      place.refuse_any(lost_rows(reader.row))
+      for column in extra {
+        cell = ExtraCell {
+          text: reader.row[column.at],
+          column,
+          columns_before: reader.names[..column.at],
+        }
+
+        if not cell.text.is_blank() { place.refuse_any(guard(cell)) }
+      }
+
       rows.push((place, reader.decode<T>(options)))
     }
   } catch e {
