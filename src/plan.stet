@@ -1,6 +1,6 @@
 // A schedule that keeps the council's limits. The search only proposes a schedule. Nothing can be
 // reported until `approve` has turned it into a Plan.
-import ./forest { Cuts, Forest, Stand }
+import ./forest { Barrier, Cuts, Forest, Stand }
 import ./openings { Opening, area_of, is_opening, largest_opening }
 import ./roads { RoadId, StandId }
 import ./units { Area, Decade }
@@ -16,17 +16,32 @@ pub type Plan { pub readonly forest: Forest, pub readonly cuts: List<Cuts> }
   claim leaves_enough_timber(@forest, @cuts)
 
 pub type Breach =
-  | cut_not_allowed(stand: StandId)
+  | cut_not_allowed(stand: StandId, cause: Cause)
   | sold_cut_missing(stand: StandId)
   | opening_too_large(decade: Decade, opening: Opening)
   | too_little_old_forest(decade: Decade, area: Area)
   | too_little_timber_left(timber: Int)
 
+// Why a stand may not have its cuts.
+pub type Cause = barrier(Barrier) | too_many_cuts | after_last_decade | too_young
+
+spec fn Cause.is_true_of(self, forest: Forest, stand: Stand, cuts: Cuts) -> Bool {
+  council = forest.council
+  match self {
+    :barrier(barrier) => forest.is_barred_by(stand, barrier)
+    :too_many_cuts => cuts.size > council.max_cuts_per_stand
+    :after_last_decade => any decade in cuts { decade >= council.decades }
+    :too_young => any decade in cuts { stand.age_at(cuts, decade) < council.min_harvest_age }
+  }
+}
+
 // Whether the schedule really breaks a rule in this way.
 pub spec fn Breach.is_true_of(self, forest: Forest, cuts: [Cuts]) -> Bool {
   council = forest.council
   cuts.size == forest.stands.size and match self {
-    :cut_not_allowed(id) => id < cuts.size and not allows_cuts(forest, forest.stands[id], cuts[id])
+    :cut_not_allowed(id, cause) => id < cuts.size
+      and not allows_cuts(forest, forest.stands[id], cuts[id])
+      and cause.is_true_of(forest, forest.stands[id], cuts[id])
     :sold_cut_missing(id) => id < cuts.size and not keeps_sale(forest.stands[id], cuts[id])
     :opening_too_large(decade, opening) => decade < council.decades
       and is_opening(forest, cuts, decade, opening.stands)
@@ -116,6 +131,23 @@ fn total_timber_left(forest: Forest, cuts: [Cuts], decade: Decade) -> Int {
   total
 }
 
+fn cause_against(forest: Forest, id: StandId, cuts: Cuts) -> Cause? {
+  require id < forest.stands.size
+  claim (result is none) == allows_cuts(forest, forest.stands[id], cuts)
+  claim if result is some(cause) { cause.is_true_of(forest, forest.stands[id], cuts) }
+
+  council = forest.council
+  if cuts.is_empty() { return none }
+  if forest.barrier(id) is some(barrier) { return :barrier(barrier) }
+  if cuts.size > council.max_cuts_per_stand { return :too_many_cuts }
+  for decade in cuts {
+    if decade >= council.decades { return :after_last_decade }
+    if not council.is_mature(forest.stands[id], cuts, decade) { return :too_young }
+  }
+
+  none
+}
+
 // Fails with the first rule that the schedule breaks.
 pub fn approve(forest: Forest, cuts: [Cuts]) -> Plan {
   require cuts.size == forest.stands.size
@@ -126,13 +158,7 @@ pub fn approve(forest: Forest, cuts: [Cuts]) -> Plan {
   council = forest.council
   for id, stand in forest.stands {
     if stand.is_sold and not cuts[id].has(0) { fail Breach.sold_cut_missing(id) }
-    if cuts[id].is_empty() { continue }
-    is_allowed = forest.barrier(id) is none
-      and cuts[id].size <= council.max_cuts_per_stand
-      and cuts[id].all(
-        decade => decade < council.decades and council.is_mature(stand, cuts[id], decade)
-      )
-    if not is_allowed { fail Breach.cut_not_allowed(id) }
+    if cause_against(forest, id, cuts[id]) is some(cause) { fail Breach.cut_not_allowed(id, cause) }
   }
 
   for decade in 0..council.decades {

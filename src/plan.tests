@@ -11,10 +11,10 @@ test "a cut is refused if the stand is protected, barred, out of reach or too yo
   forest.stands[1].road = 1
   forest.stands[2].road = none
 
-  expect approve(forest, [[0], [], [], []]) fails :cut_not_allowed(0)
-  expect approve(forest, [[], [0], [], []]) fails :cut_not_allowed(1)
-  expect approve(forest, [[], [], [0], []]) fails :cut_not_allowed(2)
-  expect approve(forest, [[], [], [], [1]]) fails :cut_not_allowed(3)
+  expect approve(forest, [[0], [], [], []]) fails :cut_not_allowed(0, :barrier(:protected))
+  expect approve(forest, [[], [0], [], []]) fails :cut_not_allowed(1, :barrier(:barred_road(1, 0)))
+  expect approve(forest, [[], [], [0], []]) fails :cut_not_allowed(2, :barrier(:no_road))
+  expect approve(forest, [[], [], [], [1]]) fails :cut_not_allowed(3, :too_young)
   expect approve(forest, [[], [], [], [2]]).stands_cut_in(2) == [3]
 }
 
@@ -27,18 +27,18 @@ test "a schedule is refused if it moves or drops a sold cut" {
 }
 
 test "a cut after the plan's last decade is refused" {
-  expect approve(row_of([90]), [[4]]) fails :cut_not_allowed(0)
+  expect approve(row_of([90]), [[4]]) fails :cut_not_allowed(0, :after_last_decade)
 }
 
 test "a later cut is refused if it's one too many, or the stand hasn't regrown" {
   var forest = row_of([90])
   forest.council.decades = 20
-  expect approve(forest, [[0, 7]]) fails :cut_not_allowed(0)
+  expect approve(forest, [[0, 7]]) fails :cut_not_allowed(0, :too_many_cuts)
 
   forest.council.max_cuts_per_stand = 2
   expect approve(forest, [[0, 7]]).timber(7) == 600
-  expect approve(forest, [[0, 6]]) fails :cut_not_allowed(0)
-  expect approve(forest, [[0, 7, 14]]) fails :cut_not_allowed(0)
+  expect approve(forest, [[0, 6]]) fails :cut_not_allowed(0, :too_young)
+  expect approve(forest, [[0, 7, 14]]) fails :cut_not_allowed(0, :too_many_cuts)
 }
 
 test "a later cut opens the ground again, and ends its time as old forest" {

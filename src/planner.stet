@@ -23,6 +23,11 @@ pub fn make_plan(forest: Forest, rounds: Size, seed: Int) -> Plan {
     every cuts: List<Cuts> { not keeps_limits(forest, cuts) }
   }
 
+  // A sold stand is cut once, in the first decade, so a refusal needs no words for these.
+  claim if fails Breach(breach) {
+    breach is not :sold_cut_missing(_) | :cut_not_allowed(_, :too_many_cuts | :after_last_decade)
+  }
+
   var rng = random.new(seed)
   var draft = steadied(only_sold(forest), rounds, edit rng)
   targets = Targets.new(draft)

@@ -212,42 +212,31 @@ fn barrier_text(forest: Forest, barrier: Barrier) -> Text {
 
 // Why a forest gets no plan, if it has this breach with nothing cut but its sold stands.
 pub fn refusal_text(forest: Forest, breach: Breach) -> Text {
-  // Some schedule might leave more timber, so that refusal doesn't say that none can.
-  verdict = if breach is :too_little_timber_left(_) {
-    "no plan"
-  } else {
-    "no plan can keep the limits"
-  }
-
-  reason = breach_text(forest, breach)
-  sold = forest.stands.filter(stand => stand.is_sold).map(stand => stand.name)
-  if sold.is_empty() { return "{verdict}: even if nothing is cut, {reason}" }
-  if breach is :cut_not_allowed(id) {
-    why = if forest.barrier(id) is some(barrier) {
-      barrier_text(forest, barrier)
-    } else {
-      "too young"
-    }
-
-    return "{verdict}: sold {reason} in decade 1: {why}"
-  }
-
-  "{verdict}: even if only the sold stands are cut, {reason}. Sold: {sold.join(", ")}"
-}
-
-fn breach_text(forest: Forest, breach: Breach) -> Text {
   council = forest.council
+  sold = forest.stands.filter(stand => stand.is_sold).map(stand => stand.name)
+  cut = if sold.is_empty() { "nothing is cut" } else { "only the sold stands are cut" }
+  sales = if sold.is_empty() { "" } else { ". Sold: {sold.join(", ")}" }
   match breach {
-    :cut_not_allowed(id) => "stand {forest.stands[id].name} may not be cut"
-    :sold_cut_missing(id) => "sold stand {forest.stands[id].name} isn't cut in decade 1"
+    :cut_not_allowed(id, :barrier(barrier)) =>
+      "no plan can keep the limits: sold stand {forest.stands[id].name} may not be cut "
+        + "in decade 1: {barrier_text(forest, barrier)}"
+    :cut_not_allowed(id, :too_young) =>
+      "no plan can keep the limits: sold stand {forest.stands[id].name} may not be cut "
+        + "in decade 1: too young"
     :opening_too_large(decade, opening) => {
       names = opening.stands.sorted().map(id => forest.stands[id].name).join(", ")
-      "decade {decade + 1} has an opening of {opening.area} ({names}), "
-        + "and the limit is {council.max_opening_area}"
+      "no plan can keep the limits: even if {cut}, decade {decade + 1} has an opening of "
+        + "{opening.area} ({names}), and the limit is {council.max_opening_area}{sales}"
     }
     :too_little_old_forest(decade, area) =>
-      "decade {decade + 1} has {area} of old forest, and {council.min_old_forest_area} is required"
-    :too_little_timber_left(timber) =>
-      "the timber left is {timber}, and {council.min_timber_left} is required"
+      "no plan can keep the limits: even if {cut}, decade {decade + 1} has {area} of old forest, "
+        + "and {council.min_old_forest_area} is required{sales}"
+
+    // Some schedule might leave more timber, so this refusal doesn't say that none can.
+    :too_little_timber_left(timber) => "no plan: even if {cut}, the timber left is {timber}, "
+      + "and {council.min_timber_left} is required{sales}"
+
+    :sold_cut_missing(_) | :cut_not_allowed(_, :too_many_cuts | :after_last_decade) =>
+      panic("make_plan is proved never to fail with these")
   }
 }

@@ -150,12 +150,16 @@ test "a name can't break a CSV, or run as a formula" {
 test "an opening's stands are named in the order of stands.csv" {
   var forest = row_of([1, 1, 1])
   forest.borders = [(0, 2), (2, 1)]
-  message = as_text(only_sold(forest)) catch breach { breach_text(forest, breach) }
-  expect message == "decade 1 has an opening of 30.00 (s0, s1, s2), and the limit is 20.00"
+  message = as_text(only_sold(forest)) catch breach { refusal_text(forest, breach) }
+  expect message
+    == "no plan can keep the limits: even if nothing is cut, "
+      + "decade 1 has an opening of 30.00 (s0, s1, s2), and the limit is 20.00"
 }
 
 test "a refusal names every stand in the opening, and no other" {
   forest = row_of([1, 90, 1, 1, 1, 1, 1, 90, 1])
-  message = as_text(only_sold(forest)) catch breach { breach_text(forest, breach) }
-  expect message == "decade 1 has an opening of 50.00 (s2, s3, s4, s5, s6), and the limit is 20.00"
+  message = as_text(only_sold(forest)) catch breach { refusal_text(forest, breach) }
+  expect message
+    == "no plan can keep the limits: even if nothing is cut, "
+      + "decade 1 has an opening of 50.00 (s2, s3, s4, s5, s6), and the limit is 20.00"
 }
