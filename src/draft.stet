@@ -39,16 +39,7 @@ pub fn each_decade(move: [Change], visit: fn(Decade)) {
 }
 
 // Puts a draft's cuts in the form that plan.stet checks.
-pub fn as_schedule(cuts: [DecadeSet]) -> List<Cuts> { cuts.map(decades => as_cuts(decades)) }
-
-fn as_cuts(decades: DecadeSet) -> Cuts {
-  var cuts: Cuts = []
-  for decade in 0..100 {
-    if decades.has(decade) { cuts.push(decade) }
-  }
-
-  cuts
-}
+pub fn as_schedule(cuts: [DecadeSet]) -> List<Cuts> { cuts.map(decades => (copy decades).list()) }
 
 pub type Draft {
   pub readonly forest: Forest,
@@ -228,7 +219,8 @@ pub fn Draft.adopt(edit self, cuts: [DecadeSet]) {
 // Drops every cut that isn't sold.
 pub fn Draft.clear(edit self) { @adopt(@sold) }
 
-// Drops the stands' cuts, unless they're sold, and allows them no others.
+// Drops the stands' cuts, unless they're sold, and allows them no others. If that leaves too little
+// timber, it clears the whole draft.
 pub fn Draft.withhold(edit self, stands: [StandId]) {
   for stand in stands {
     @apply(Change { stand, from: @cuts[stand], to: @sold[stand] })
@@ -242,10 +234,11 @@ pub fn Draft.withhold(edit self, stands: [StandId]) {
   if @timber_left < @forest.council.min_timber_left { @clear() }
 }
 
-// Drops every cut that isn't sold, and withholds the stands that a limit then still keeps from
-// being cut. Other cuts would leave them no more room.
+// Withholds the stands that a limit keeps from being cut, even with nothing else cut but the sold
+// stands. Other cuts would leave them no more room.
 pub fn Draft.withhold_hopeless(edit self) {
-  @clear()
+  require @cuts == @sold
+
   may_gain_timber = @forest.stands.any(stand => stand.growth.ever_falls())
   var hopeless = List<StandId>()
   for stand in copy @available {
