@@ -2,22 +2,35 @@
 // shows if the draft becomes the plan.
 import ./decade_set { DecadeSet, no_decades }
 import ./draft { Change, Draft }
-import ./roads { Network, RoadId }
+import ./roads { Network, Road, RoadId }
 
-// What a draft spends on each road, and the proposed ones that it builds.
-pub data Bill { by_road: List<Int>, built: List<RoadId> }
+// What a draft spends in all and on each road, and the proposed ones that it builds.
+pub data Bill { total: Int, by_road: List<Int>, built: List<RoadId> }
 
-pub fn Bill.new(draft: Draft) -> Bill { Traffic.new(draft).bill(draft.forest.network) }
+pub fn Bill.new(draft: Draft) -> Bill {
+  network = draft.forest.network
+  traffic = Traffic.new(draft)
+  var bill = Bill { total: traffic.total_cost(network), by_road: [], built: [] }
+  for id, open_in in traffic.open_in(network) {
+    road = network.roads[id]
+    bill.by_road.push(cost_of(road, open_in))
+    if road.status is :proposed and not open_in.is_empty() { bill.built.push(id) }
+  }
 
-pub fn Bill.total(self) -> Int { @by_road.sum() }
+  bill
+}
+
+fn cost_of(road: Road, open_in: DecadeSet) -> Int {
+  if open_in.is_empty() { 0 } else { road.build_cost + road.open_cost * open_in.size() }
+}
 
 // A new road marks the land for good, so fewer of them settle a tie.
 pub fn Bill.is_better_than(self, other: Bill) -> Bool {
-  (@total(), @built.size) < (other.total(), other.built.size)
+  (@total, @built.size) < (other.total, other.built.size)
 }
 
 // The cuts whose timber is loaded on each road, leaving out what only passes over it. A search
-// records its moves here, so that it can have the bill without going through every stand.
+// records its moves here, so that it can have the total without going through every stand.
 pub type Traffic {
   roads: List<RoadId?>,        // For each stand.
   stands: List<List<Int>>,     // For each road, and then each decade.
@@ -50,16 +63,10 @@ pub fn Traffic.open_in(self, network: Network) -> List<DecadeSet> {
   on_the_way_out(network, @loaded_in)
 }
 
-pub fn Traffic.bill(self, network: Network) -> Bill {
-  var bill = Bill { by_road: List.filled(network.roads.size, 0), built: [] }
-  for id, open_in in @open_in(network) {
-    if open_in.is_empty() { continue }
-    road = network.roads[id]
-    bill.by_road[id] = road.build_cost + road.open_cost * open_in.size()
-    if road.status is :proposed { bill.built.push(id) }
-  }
-
-  bill
+pub fn Traffic.total_cost(self, network: Network) -> Int {
+  var total = 0
+  for id, open_in in @open_in(network) { total += cost_of(network.roads[id], open_in) }
+  total
 }
 
 // Gives each road the decades of all those beyond it, as well as its own.

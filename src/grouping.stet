@@ -98,7 +98,7 @@ pub CheapRoads is Aim {
   }
 
   fn rank(self, draft: Draft) -> List<Int> {
-    [Int(not @targets.are_met(draft)), @traffic.bill(draft.forest.network).total()]
+    [Int(not @targets.are_met(draft)), @traffic.total_cost(draft.forest.network)]
   }
 }
 

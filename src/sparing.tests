@@ -19,5 +19,6 @@ test "from any plan, sparing roads keeps the rules and the timber, and never cos
   expect_timber_kept(before, after)
 
   bill = Bill.new(spared)
-  expect bill.total() == road_cost(after) and bill.built == built_by(after)
+  expect bill.total == road_cost(after) and bill.by_road.sum() == bill.total
+  expect bill.built == built_by(after)
 }
