@@ -1,31 +1,53 @@
 # harvest
 
-Schedules forest stands for harvest over many decades, within the limits that a council sets. It keeps the flow of timber steady, waits for cut neighbors to regrow, groups work that needs the same road, and avoids new roads that the timber doesn't need. It can cut a regrown stand again, leave timber standing at the end, and plan around stands that are already sold. It reports each decade's timber, open ground, old forest and timber left, then every cut and road job, and why each other stand is left standing.
+This command schedules forest stands for harvest over many decades, for a forestry department that works within limits set by its council. It keeps the flow of timber steady, keeps neighboring clearings from merging into one large opening, and groups work that needs the same road. It never cuts a protected stand, and it keeps the council's limits even if that misses the timber goal.
+
+## Making a plan
+
+Build the command, and give it a forest's folder:
 
     stet build -o tmp/harvest
-    tmp/harvest example                          # the whole report
-    tmp/harvest example --csv harvests           # one table: decades, harvests, roads or standing
-    tmp/harvest example --seed 2 --rounds 50000  # another plan, from a longer search
+    tmp/harvest example
 
-The same files and options give the same plan. The command exits with 0 for a plan, even one that misses the timber goal, 1 if the forest breaks a limit with nothing cut but its sold stands, 2 for bad input, and 3 if output was lost.
+After a few seconds it prints the council's limits and four tables. These are some of their rows:
 
-At the default of 10,000 rounds, the example takes a few seconds, 5,000 stands take 5 to 30 seconds, and 100,000 up to about half an hour. Later cuts can take up to twice as long, and so can roads that are listed in hundreds of sections. If one opening may hold a thousand stands, it can take twenty times as long.
+    Decades
+    decade  timber  goal  open ground  largest opening  old forest  road cost  timber left
+         3   29682  met        110.90            25.80      183.80      81000       329313
+
+    Harvests
+    decade  road         stand   area  age  timber
+         3  Upper Ridge  A6     15.40  130    5944
+
+    Road work
+    decade  road         work    cost  stands  timber
+         3  Upper Ridge  build  68000       2   13444
+
+    Left standing
+    stand   area  reason
+    A8     17.20  new road Lookout would cross protected stand A7
+
+Decade 3 gives 29,682 of timber, which is within 2% of the goal of 30,000. Its open ground is all that hasn't regrown, and its largest opening is the largest group of such stands that touch. Its timber left is what cutting every stand, even a young, protected or roadless one, would give as the next decade starts. Stand A6 is cut in that decade, at the age of 130, so the Upper Ridge road is built, and carries the timber of two stands. Stand A8 is never cut, for the reason shown.
+
+Add `--csv harvests` to print one table as CSV. The others are `decades`, `roads` and `standing`. The same files and options always give the same plan, so add `--seed 2` for another, or `--rounds 50000` for a longer search than the usual 10,000. At the usual length, 5,000 stands take 5 to 30 seconds, and 100,000 up to half an hour. Later cuts or very long roads can double that, and openings of a thousand stands can multiply it by twenty.
+
+The command exits with 0 for a plan, even one that misses the goal, with 2 for bad input, and with 3 if output was lost. If the forest breaks a limit with nothing cut but its sold stands, as it may after a fire, the command names the breach and exits with 1.
 
 ## The forest's folder
 
-It has five files, like those in [example/](example). Use any units of area, volume and money, as long as they're the same throughout. Areas and growth volumes may have two decimal places, and all other numbers are whole.
+The folder has five files, like those in [example/](example). Use any units of area, volume and money, as long as they're the same throughout. Areas and growth volumes may have two decimal places, and all other numbers are whole.
 
 | In council.json | Meaning |
 |-|-|
 | `decades` | How many decades to plan, up to 100 |
 | `max_opening_area` | The most that touching stands may add up to while they haven't regrown |
-| `regrowth_years` | The age at which a stand has regrown. After a cut, it's counted from the end of that decade |
+| `regrowth_years` | The age at which a stand has regrown |
 | `old_forest_age` | The age at which a stand is old forest |
 | `min_old_forest_area` | The old forest that has to stand in every decade |
 | `min_harvest_age` | The youngest that a stand may be cut |
 | `timber_goal` | Optional: the volume wanted in each decade. Without it, the plan seeks the highest steady flow |
 | `timber_tolerance_percent` | Optional, and 2 by default: how close to the goal counts as meeting it, and how far a decade's timber may move to save road work |
-| `max_cuts_per_stand` | Optional, from 1 to 100, and 1 by default: how many times a stand may be cut, once in a decade at most |
+| `max_cuts_per_stand` | Optional, from 1 to 100, and 1 by default: how many times a stand may be cut |
 | `min_timber_left` | Optional, and 0 by default: the timber left that the last decade has to have |
 
 | File | Columns |
@@ -35,68 +57,39 @@ It has five files, like those in [example/](example). Use any units of area, vol
 | growth.csv | `growth_table`, `age`, and the `volume` on one unit of area at that age |
 | roads.csv | `road`, the road that it `joins` (blank at the public highway), `status` (existing or proposed), `build_cost` (paid once), `open_cost` (paid in each decade of use), and the stands that it `crosses`, with `;` between them |
 
-## Stands that are already sold
+A crew may come in any year of its decade, so a stand regrows, on its own growth table, from the end of that decade. Cut in decade 1, it's 0 at the start of decade 2, and 70 at the start of decade 9.
 
-Mark a stand as `sold` in stands.csv, with the same words as `protected`. It's cut in decade 1, on every seed and at any number of rounds, even if that takes the decade over its goal, needs a new road or gives no timber. The rest of the plan is chosen around it, and may cut other stands in that decade too.
+A sold stand is cut in decade 1, even if that overshoots the goal, needs a new road or gives no timber. A sale doesn't lift the council's limits.
 
-Only the column `sold` is read, with any capitals. So that a misspelled heading loses no sale, another column of stands.csv is refused if its heading is blank or contains "sold", in any case, and one of its cells is a word for yes: `yes`, `y`, `true`, `t`, `on` or `1`. The command names the heading and the line, and exits with 2. That includes a column of row numbers with no heading, so give it one. **Any other extra column is ignored,** so a sale is still lost if it's marked under `sale` or `contract`, or with an `x` under `sold?`. Check the count of sold stands at the top of the report.
+## Before you rely on a plan
 
-A sold cut has an ordinary row in the harvests, and its road work is listed and paid for as usual. It counts as one of the stand's cuts, so `max_cuts_per_stand` may allow others later. The top of the text report counts the sold stands, if there are any.
+**A sale can be lost under the wrong heading.** Only the column `sold` is read. The command refuses a yes under a blank heading, or another that contains "sold", but it ignores a yes under `sale`, or an `x` under `sold?`. Check the count of sold stands at the top of the report, which is left out if there are none.
 
-A sale doesn't lift the council's limits. There's no plan if a sold stand is protected, out of reach or too young, or if the sold cuts make too large an opening, or leave too little old forest or timber. The command names the breach, and exits with 1.
+**The lists of neighbors and crossings have to be complete.** The program has no map. If a pair of neighbors is missing, an opening may pass the limit, and if a crossing is missing, a new road may run through a protected stand.
 
-## Planning for generations
+**"Build" means that the search found no cheaper plan without that road,** and not that there is none. Timber comes before cost, so a road is built, however dear, if the goal or a higher steady flow needs it. The search can miss a way around it, most often where timber is tight or there are dozens of new roads.
 
-A stand regrows on its own growth table, from the end of its latest cut's decade. Cut in decade 1, it's 0 at the start of decade 2, and 70 at the start of decade 9. That age decides whether it may be cut again, and its timber. Every rule for a first cut holds for a later one, and each cut has its own row in the harvests. Only a stand that's never cut is listed as left standing.
+**A plan may not be the best one.** A goal that's narrowly missed may be met on another seed, and the example's road bill runs from about 160,000 to 260,000 by seed. Try a few seeds and more rounds before you build a road or lower a goal.
 
-A decade's timber left is what cutting every stand would give at the start of the next decade. Young, protected and roadless stands count too. `min_timber_left` applies to the last decade alone, and earlier ones may have less. Like old forest, it comes before the timber goal and road costs.
+## What is proved, and what is only tested
 
-If the forest would leave less than that with nothing cut but its sold stands, there's no plan. This is the one refusal that doesn't mean that no schedule could keep the limits: where a growth table falls with age, cutting a stand and letting it regrow might have left more.
-
-## When a plan builds a road
-
-Timber comes before cost. A road is built, however dear, where the goal needs it or it gives a higher steady flow beyond the tolerance. It's also built where it makes the whole bill smaller.
-
-The search takes away each new road in turn, with those beyond it, and looks for the same timber without it, both on the roads that are left and with cheaper new ones in its place. It keeps a plan that it finds only if the bill is lower, or the same with fewer new roads, and no decade that met the goal now misses it.
-
-So "build" means that the search found no cheaper plan without that road, and not that there is none. It can miss one where the other roads reach only just enough timber, or where the saving is a small part of the bill. The time for these trials is shared among the roads, dearest first, so with dozens of new roads, or far fewer rounds, some trials aren't reached. Before building a road, try a few seeds and more rounds.
-
-## How sure it is
-
-The program has no map. Stands touch, and roads cross them, only where the files say so. All that follows depends on those lists being complete. It also depends on the headings: a column with an unknown heading is ignored, so under `sale` nothing counts as sold.
-
-**Checked on every run.** The search isn't proved. Its schedule goes through a separate check, and if that fails, the program stops without printing a plan. It's **proved** that in any schedule that passes:
+The search isn't proved. Its schedule is **checked on every run**, and the program stops without a plan if the check fails. It's **proved** that in any schedule that passes:
 - No protected stand is cut, and no new road on the way out from a cut crosses one.
-- Each stand that's cut has a road, and is old enough at every cut. None is cut more often than allowed, or twice in a decade.
+- Each stand that's cut has a road, is old enough, and is cut no more often than allowed.
 - Each sold stand is cut in decade 1.
-- No group of touching stands that haven't regrown is larger than the limit, in any decade.
-- The required old forest stands in every decade.
-- The required timber is left after the last decade.
+- No opening is larger than the limit, and the required old forest stands, in every decade. The required timber is left after the last.
+- The limits on age, openings and old forest hold whichever years of their decades the crews pick.
 
-The check doesn't look at the timber goal, the steady flow or the road bill. A schedule that cut only the sold stands would pass it.
+These things are **proved** too:
+- If the files are accepted, the forest has just the stands, marks, neighbors, growth points, roads and crossings that their rows give.
+- A forest gets no plan just when it breaks a limit with nothing cut but its sold stands, and the breach that's named is true. No schedule could then keep the limits, unless the breach is too little timber left. Where a growth table falls with age, a cut might have left more.
+- Each decade's timber, open ground, largest opening, old forest and timber left are those of the schedule, and the goal is met just when the timber is within the tolerance.
+- A road has one job, with the right stands and cost, in each decade that it carries timber. A proposed road is built once, in the first of those.
+- A reason for leaving a stand that depends on that stand alone, such as "too young", is true.
 
-**Also proved:**
-- **Ages.** Whichever years of their decades the crews pick, ground that hasn't regrown is counted as open, what's counted as old forest really is, and no stand is cut below harvest age. Ages are counted as if each crew came on its decade's last day, and no more strictly.
-- **Input.** If the files are accepted, the forest has just the stands, protected and sold marks, neighbors, growth points, roads and crossings that their rows give, each tied to the stand, table or road that the row names. The proof starts from the rows and the council's settings. Reading those from the files' text, and that good files are accepted, are only tested.
-- **Refusals.** A forest gets no plan just when it breaks a limit with nothing cut but its sold stands. Then no schedule with the sold cuts could keep the limits, unless the breach is too little timber left. That one is named only if the other limits are kept.
-- **The breach that's named.** With just the sold stands cut, the opening, or the shortage of old forest or timber left, is really there, with the decade and figure that are given. A sold stand that's refused really may not be cut in decade 1.
-- **Timber.** A stand's timber is its area times the volume on its growth table's line, to the nearest whole unit. A decade's timber counts each of its cuts once, at the stand's age when the decade starts, and meets the goal just when it's within the tolerance. Its timber left counts every stand once, at its age when the next decade starts.
-- **Ground.** Each decade's open ground and old forest are the total areas of the stands that are open or old in it. Its largest opening is a real one, and none is larger.
-- **Road work.** A road has one job in each decade that it carries timber, with the right stands and cost, and no other jobs. A proposed road is built once, in the first of those decades, and never across a protected stand.
-- **Left standing.** The reasons that depend on the stand alone are true: it's protected, has no road, is behind a new road that would cross a protected stand, is too large, is too young in every decade, or has no timber in any decade when it's old enough. If any of those is true of a stand, it's given one of them.
+The proofs are about runs that finish, and don't rule out a crash. The rest is **only tested**:
+- The reading of the files' text is tested on random forests, and on damaged and mislabeled files.
+- The tables and messages, with their sums and the reasons that depend on the rest of the plan, are compared with a slow model of the rules. A separate script audits plans for 4,900 stands.
+- How well the search meets the goal, steadies the flow and saves on roads is compared with every schedule of tiny forests, and with good schedules hidden in larger ones. Scripts check its plans for the example, and its speed.
 
-These proofs are about runs that finish, and don't rule out a crash. They stop at the figures and reasons, before those are put in tables and words.
-
-**Only tested:**
-- Reading the text of the files. Random forests are written to them, with shuffled rows and columns and confusing names, and have to be read back the same. With a second column of neighbors or crossings, a sale under a blank heading or one like `sold`, or stray quotation marks, they have to be refused.
-- The tables and messages, including the sums for a decade's road cost and a road's timber, the count of sold stands, and the reason that a sold stand may not be cut. The command is run on random forests' files, and every cell of its four CSV tables is compared with a slow model of the rules. The layout of the text report is checked on one plan that was worked out by hand, and a separate script audits plans for 4,900 stands, with and without later cuts and sold stands.
-- The reasons that depend on the rest of the plan: needed as old forest, too large an opening, needed for the timber left, or allowed but not chosen. The model tries each stand in each decade.
-- The search: that its schedules pass the check, choose no cut that has no timber, keep the flow steady and save road work. It finds a good plan, which may not be the best one, so a goal that's narrowly missed may be met with another seed or more rounds. The example's road bill runs from about 160,000 to 260,000 by seed, and a few seeds meet its goal with no new road. Grouping can be weaker where the plan needs one road that costs far more to open than all the others.
-- Lean decades. Where old forest, the opening limit or the timber left is tight, each decade is compared with a hidden, even schedule, and has to get nine tenths as much. [test/lean_decades.py](test/lean_decades.py) checks that on seeds 1 to 5, every decade of the example gets 4,700 when 500,000 has to be left, and 6,700 when 480,000 has to be.
-- Later cuts. The leanest decade is compared with every schedule of tiny forests. [slow/example_rotations.py](slow/example_rotations.py) gives the example 30 decades, a tolerance of 5% and up to 4 cuts. It checks that seeds 1 to 5 meet a goal of 30,000, and one of 26,000 that leaves 330,000, in at most three times the time with neither setting.
-- The plan around sold cuts. Its leanest decade and the roads that it builds are compared with every schedule of tiny forests.
-- Needless roads. However dear they are, small forests get the bill that they'd have without them. [test/dear_bridge.py](test/dear_bridge.py) checks a dear bridge beside 400 stands.
-- Long roads. [test/long_road.py](test/long_road.py) checks the time, the leanest decade and the bill for 5,000 stands along a road of 500 sections, and [test/road_layouts.py](test/road_layouts.py) the time for other layouts.
-- New roads. Doing without one keeps the timber within the tolerance, and never raises the bill. The roads that are built are compared with every schedule of tiny forests, and with a hidden schedule in forests of 32 and 224 stands. [slow/example_roads.py](slow/example_roads.py) checks that on seeds 1 to 10, the example builds no road at a goal of 22,000, 25,000 or 27,000, and at most one at 30,000.
-
-[NOTES.md](NOTES.md) has the finer rules.
+Run `stet prove --thorough` and `stet test --thorough --scripts` to check all this. The longer scripts in [slow/](slow) are run by hand, as in `PROGRAM=tmp/harvest slow/example_roads.py`. [NOTES.md](NOTES.md) has the finer rules.
