@@ -81,7 +81,7 @@ The search isn't proved. Its schedule is **checked on every run**, and the progr
 - The limits on age, openings and old forest hold whichever years of their decades the crews pick.
 
 These things are **proved** too:
-- If the files are accepted, the forest has just the stands, marks, neighbors, growth points, roads and crossings that their rows give.
+- If the files are accepted, the forest has just the stands, protected and sold marks, neighbors, growth points, roads and crossings that their rows give.
 - A forest gets no plan just when it breaks a limit with nothing cut but its sold stands, and the breach that's named is true. No schedule could then keep the limits, unless the breach is too little timber left. Where a growth table falls with age, a cut might have left more.
 - Each decade's timber, open ground, largest opening, old forest and timber left are those of the schedule, and the goal is met just when the timber is within the tolerance.
 - A road has one job, with the right stands and cost, in each decade that it carries timber. A proposed road is built once, in the first of those.
